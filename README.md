@@ -1,0 +1,3 @@
+# hyperbolic
+
+Geometry in the hyperbolic plane, as a Stet package.
