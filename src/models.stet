@@ -1,0 +1,62 @@
+// Conversions between points and their coordinates in the usual models of the plane.
+
+part of hyperbolic
+
+// Klein coordinates crowd toward the rim twice as fast as the disk's, so they can only place a
+// point reliably out to half of max_radius. This is just under 1 - tanh²(10).
+const min_klein_margin = 8.244e-9
+
+// Takes the first two coordinates on the hyperboloid t² - x² - y² = 1, which determine the third.
+pub fn Point.from_hyperboloid(x: F64, y: F64) -> Point fails Refusal { lift(finite_place(x, y)) }
+
+// The result's z is the height t.
+pub fn Point.to_hyperboloid(self) -> Vec3<F64> { vec3(@x, @y, @t) }
+
+// Takes coordinates in the Poincaré disk, whose radius is 1.
+pub fn Point.from_disk(x: F64, y: F64) -> Point fails Refusal {
+  place = finite_place(x, y)
+  lift(place * (2.0 / margin_in_disk(place)))
+}
+
+pub fn Point.to_disk(self) -> Vec2<F64> { vec2(@x, @y) / (1.0 + @t) }
+
+// Takes coordinates in the Klein disk, and refuses those more than 10 from the center.
+pub fn Point.from_klein(x: F64, y: F64) -> Point fails Refusal {
+  place = finite_place(x, y)
+  margin = margin_in_disk(place)
+  if margin < min_klein_margin { fail Refusal.too_near_rim }
+  lift(place / margin.sqrt())
+}
+
+// For a point more than 10 from the center, the result is good for a picture, but from_klein
+// refuses it.
+pub fn Point.to_klein(self) -> Vec2<F64> { vec2(@x, @y) / @t }
+
+// Takes coordinates in the upper half-plane. The center is at (0, 1), and the top of the disk is at
+// infinity, so both pictures are the same way up.
+pub fn Point.from_half_plane(x: F64, y: F64) -> Point fails Refusal {
+  check_finite(x)
+  check_finite(y)
+  if y <= 0.0 { fail Refusal.outside_model }
+  slope = x / y
+  lift(vec2(slope, (slope * x + y - 1.0 / y) / 2.0))
+}
+
+pub fn Point.to_half_plane(self) -> Vec2<F64> {
+  // Both branches are t - y. The first avoids subtracting two nearly equal numbers.
+  depth = if @y > 0.0 { (1.0 + @x * @x) / (@t + @y) } else { @t - @y }
+  vec2(@x, 1.0) / depth
+}
+
+fn finite_place(x: F64, y: F64) -> Vec2<F64> {
+  check_finite(x)
+  check_finite(y)
+  vec2(x, y)
+}
+
+// Returns 1 - x² - y² for a place inside the unit disk.
+fn margin_in_disk(place: Vec2<F64>) -> F64 {
+  margin = 1.0 - place.length_squared()
+  if margin <= 0.0 { fail Refusal.outside_model }
+  margin
+}

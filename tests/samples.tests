@@ -1,0 +1,62 @@
+// Random inputs for the tests, and a reference that shares no formula with the package.
+
+import hyperbolic { Point }
+import math { pi }
+import random { Rng }
+
+// How many cases a test draws from each seed.
+pub const rounds = 100
+
+pub fn between(edit rng: Rng, low: F64, high: F64) -> F64 { low + (high - low) * rng.float() }
+
+// Some of the angles lie along an axis, where formulas tend to have special cases.
+pub fn any_angle(edit rng: Rng) -> F64 {
+  if rng.chance(0.2) { F64(rng.between(-2, 2)) * pi / 2.0 } else { between(edit rng, -pi, pi) }
+}
+
+// Returns a length up to the limit, and favors zero, tiny ones and the limit itself.
+pub fn any_length(edit rng: Rng, limit: F64) -> F64 {
+  match rng.below(12) {
+    0 => 0.0
+    1 => limit * 10.0.pow(between(edit rng, -14.0, 0.0))
+    2 | 3 => limit
+    else => between(edit rng, 0.0, limit)
+  }
+}
+
+// By default this stays just inside the limit, so that rounding can't carry the point over it.
+pub fn any_point(edit rng: Rng, radius: F64 = 19.999) -> Point {
+  Point.polar(any_length(edit rng, radius), any_angle(edit rng))
+}
+
+// Returns a point within a few units of another. Independent points are rarely so close, and
+// neighbors near the rim are the hardest case for rounding.
+pub fn any_neighbor(edit rng: Rng, point: Point) -> Point {
+  place = point.to_hyperboloid()
+  radius = min(place.x.hypot(place.y).asinh() + between(edit rng, -1.0, 1.0), 19.999)
+  Point.polar(radius, place.y.atan2(place.x) + between(edit rng, -1.0, 1.0) / place.z)
+}
+
+pub fn any_pair(edit rng: Rng, radius: F64 = 19.999) -> (Point, Point) {
+  first = any_point(edit rng, radius)
+  (first, if rng.chance(0.5) { any_neighbor(edit rng, first) } else { any_point(edit rng, radius) })
+}
+
+// The law of haversines, with the angle at the center taken from an exact cross product. It's good
+// to about 1e-14 anywhere in range.
+pub fn true_distance(first: Point, second: Point) -> F64 {
+  a = first.to_hyperboloid()
+  b = second.to_hyperboloid()
+  (sinh_a, sinh_b) = (a.x.hypot(a.y), b.x.hypot(b.y))
+  angle = math.exact_dot([a.x, -a.y], [b.y, b.x]).atan2(a.x * b.x + a.y * b.y)
+  outward = ((sinh_a.asinh() - sinh_b.asinh()) / 2.0).sinh()
+  sideways = (sinh_a * sinh_b).sqrt() * (angle / 2.0).sin()
+  2.0 * outward.hypot(sideways).asinh()
+}
+
+// The tolerance of a calculation is that of the farthest point that it involves.
+pub fn tolerance_of(points: [Point]) -> F64 {
+  var widest = 0.0
+  for point in points { widest = max(widest, point.tolerance()) }
+  widest
+}
