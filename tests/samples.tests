@@ -1,6 +1,6 @@
 // Random inputs for the tests, and a reference that shares no formula with the package.
 
-import hyperbolic { Point }
+import hyperbolic { Motion, Point }
 import math { pi }
 import random { Rng }
 
@@ -42,6 +42,20 @@ pub fn any_pair(edit rng: Rng, radius: F64 = 19.999) -> (Point, Point) {
   (first, if rng.chance(0.5) { any_neighbor(edit rng, first) } else { any_point(edit rng, radius) })
 }
 
+// Returns a motion that moves the center by at most the radius, and is mirrored half of the time.
+pub fn any_motion(edit rng: Rng, radius: F64 = 19.999) -> Motion {
+  flip = if rng.chance(0.5) { Motion.mirror() } else { Motion.identity() }
+  step = Motion.step(any_length(edit rng, radius), any_angle(edit rng))
+  flip.then(Motion.rotation(any_angle(edit rng))).then(step)
+}
+
+// Returns a motion that keeps a point in range, and may carry it right across the plane.
+pub fn any_motion_for(edit rng: Rng, point: Point, radius: F64 = 19.999) -> Motion {
+  place = point.to_hyperboloid()
+  to_center = Motion.step(-place.x.hypot(place.y).asinh(), place.y.atan2(place.x))
+  to_center.then(any_motion(edit rng, radius))
+}
+
 // The law of haversines, with the angle at the center taken from an exact cross product. It's good
 // to about 1e-14 anywhere in range.
 pub fn true_distance(first: Point, second: Point) -> F64 {
@@ -59,4 +73,8 @@ pub fn tolerance_of(points: [Point]) -> F64 {
   var widest = 0.0
   for point in points { widest = max(widest, point.tolerance()) }
   widest
+}
+
+pub fn is_same_point(actual: Point, expected: Point, involved: [Point] = []) -> Bool {
+  true_distance(actual, expected) <= max(tolerance_of([actual, expected]), tolerance_of(involved))
 }
