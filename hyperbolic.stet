@@ -7,7 +7,7 @@ pub module
 
 import vectors { Vec2, Vec3, vec2, vec3 }
 
-part src/points, src/models, src/motions
+part src/points, src/models, src/motions, src/measures
 
 // No point is farther than this from the center. Coordinates grow exponentially with the distance,
 // so beyond it their rounding errors would exceed the tolerance.
@@ -18,7 +18,7 @@ pub const max_radius = 20.0
 pub const tolerance = 1e-6
 
 // Why a value couldn't be made.
-pub type Refusal = not_finite | outside_model | too_near_rim
+pub type Refusal = not_finite | outside_model | too_near_rim | same_point
 
 Refusal is Shown {
   fn text(self) -> Text {
@@ -26,6 +26,7 @@ Refusal is Shown {
       :not_finite => "a number is infinite or NaN"
       :outside_model => "the coordinates aren't inside the model"
       :too_near_rim => "that's too near the rim to represent reliably"
+      :same_point => "the points are too close together to give a direction"
     }
   }
 }

@@ -1,0 +1,84 @@
+// What two or more points determine: the way between them, angles and areas.
+
+part of hyperbolic
+
+// Returns the point a fraction of the way to another. A fraction outside 0 to 1 goes past an end.
+pub fn Point.toward(self, other: Point, fraction: F64) -> Point fails Refusal {
+  check_finite(fraction)
+  if (fraction < 0.0 or fraction > 1.0) and @coincides_with(other) { fail :same_point }
+  point_along(facing_frame(self, other), fraction * @distance_to(other))
+}
+
+// The midpoint of two points is never farther out than both, so this is only refused if rounding
+// carries it over the limit.
+pub fn Point.midpoint(self, other: Point) -> Point fails Refusal { @toward(other, 0.5) }
+
+// Returns the angle at this point from the way to one point to the way to another, from -pi to pi.
+pub fn Point.signed_angle(self, from: Point, to: Point) -> F64 fails Refusal {
+  if @coincides_with(from) or @coincides_with(to) { fail :same_point }
+  (first, second) = (bearing(self, from), bearing(self, to))
+  first.cross(second).atan2(first.dot(second))
+}
+
+// Returns the angle at this point between the ways to two others, from 0 to pi.
+pub fn Point.angle_between(self, first: Point, second: Point) -> F64 fails Refusal {
+  @signed_angle(first, second).abs()
+}
+
+// Returns the area of a polygon whose sides don't cross. It needn't be convex.
+pub fn polygon_area(vertices: [Point]) -> F64 { signed_polygon_area(vertices).abs() }
+
+// The area is positive if the vertices go counterclockwise. If sides cross, each region counts once
+// for each time that the boundary winds around it.
+pub fn signed_polygon_area(vertices: [Point]) -> F64 {
+  var area = 0.0, previous = vertices.last() else return 0.0
+  for vertex in vertices {
+    wedge = half_wedge(previous, vertex)
+    area += 2.0 * wedge.y.atan2(wedge.x)
+    previous = vertex
+  }
+
+  area
+}
+
+// Returns the motion that slides one point to another, along the line through them.
+pub fn Motion.translation(from: Point, to: Point) -> Motion {
+  // On the way, the outward direction turns by the angle that the path spans at the center, plus
+  // the area that it sweeps. Unlike the bearings between the points, that holds up as they meet.
+  (start, end) = (outward_frame(from), outward_frame(to))
+  half_area = direction_of(half_wedge(from, to))
+  span = turned(end.last_turn, flipped(start.last_turn))
+  twist = turned(span, turned(half_area, half_area))
+  start.inverse().followed_by(Motion { ..end, first_turn: flipped(twist) })
+}
+
+// Returns the motion that takes the center to a point, with the x axis facing another.
+pub fn Motion.placement(at: Point, facing: Point) -> Motion fails Refusal {
+  if at.coincides_with(facing) { fail :same_point }
+  facing_frame(at, facing)
+}
+
+// From near the rim, the ways to all distant points differ by less than a rounding error of an
+// ordinary angle. Measured from the outward direction they keep their digits, so this stores the
+// bearing as it is, and doesn't combine motions.
+fn facing_frame(at: Point, facing: Point) -> Motion {
+  Motion { ..outward_frame(at), first_turn: bearing(at, facing) }
+}
+
+// Returns the direction from one point to another, with the x axis leading away from the center.
+fn bearing(from: Point, to: Point) -> Vec2<F64> {
+  direction_of(outward_frame(from).inverse().carry(to.to_hyperboloid()).xy())
+}
+
+// Returns the point at a distance along a frame's x axis.
+fn point_along(frame: Motion, distance: F64) -> Point {
+  lift(frame.carry(vec3(distance.sinh(), 0.0, distance.cosh())).xy())
+}
+
+// Returns a vector whose angle is half the signed area of the triangle that two points make with
+// the center. For their places a and b in the disk it's (1 - a·b, a×b), arranged not to cancel.
+fn half_wedge(from: Point, to: Point) -> Vec2<F64> {
+  chord = to.to_disk() - from.to_disk()
+  margins = 1.0 / (1.0 + from.t) + 1.0 / (1.0 + to.t)
+  vec2(margins + chord.length_squared() / 2.0, from.to_disk().cross(chord))
+}
