@@ -61,14 +61,15 @@ pub fn Point.moved(self, motion: Motion) -> Point fails Refusal {
   lift(motion.carry(@to_hyperboloid()).xy())
 }
 
-// Moves a vector on the hyperboloid, which may be out of range before or after.
-fn Motion.carry(self, vector: Vec3<F64>) -> Vec3<F64> {
+// Moves a vector, which may be out of range before or after. The norm is its t² - x² - y², which is
+// 1 on the hyperboloid and 0 on the cone.
+fn Motion.carry(self, vector: Vec3<F64>, norm: F64 = 1.0) -> Vec3<F64> {
   place = turned(flipped_if(@is_mirrored, vector.xy()), @first_turn)
 
   // A slide multiplies t + x by the stretch, and divides t - x by it. The smaller of those would be
   // lost in a subtraction, so it comes from their product.
   larger = vector.z + place.x.abs()
-  smaller = (1.0 + place.y * place.y) / larger
+  smaller = (norm + place.y * place.y) / larger
   ahead = (if place.x >= 0.0 { larger } else { smaller }) * @stretch
   behind = (if place.x >= 0.0 { smaller } else { larger }) / @stretch
   Vec3.of(turned(vec2((ahead - behind) / 2.0, place.y), @last_turn), (ahead + behind) / 2.0)

@@ -1,6 +1,6 @@
 // Random inputs for the tests, and a reference that shares no formula with the package.
 
-import hyperbolic { Motion, Point }
+import hyperbolic { IdealPoint, Line, Motion, Point }
 import math { pi }
 import random { Rng }
 
@@ -54,6 +54,16 @@ pub fn any_motion_for(edit rng: Rng, point: Point, radius: F64 = 19.999) -> Moti
   place = point.to_hyperboloid()
   to_center = Motion.step(-place.x.hypot(place.y).asinh(), place.y.atan2(place.x))
   to_center.then(any_motion(edit rng, radius))
+}
+
+pub fn x_axis() -> Line { Line.between(IdealPoint.at(pi), IdealPoint.at(0.0)) }
+
+// Returns two points that are far enough apart to give a line.
+pub fn any_distinct_pair(edit rng: Rng, radius: F64 = 19.999) -> (Point, Point) {
+  loop {
+    (a, b) = any_pair(edit rng, radius)
+    if true_distance(a, b) > 2.0 * tolerance_of([a, b]) { return (a, b) }
+  }
 }
 
 // The law of haversines, with the angle at the center taken from an exact cross product. It's good

@@ -1,0 +1,122 @@
+// Lines, and the points at infinity where they end.
+
+part of hyperbolic
+
+// A line that's narrower than this in the disk has no point in range.
+const min_width = 2.0 / max_height
+
+// A point at infinity. It's a place on the rim of the disk, or a ray of the hyperboloid's cone.
+pub type IdealPoint { direction: Vec2<F64> }
+
+IdealPoint is Equal
+
+// A whole line, which runs from its start to its end. It's where the plane through their two rays
+// cuts the hyperboloid.
+//
+// Storing the ends, and not the plane's normal, means that lines which share an end still share it
+// exactly after any motion.
+pub type Line { pub readonly start: IdealPoint, pub readonly end: IdealPoint }
+  claim rim_gap(@start, @end) >= min_width
+
+pub fn IdealPoint.at(angle: F64) -> IdealPoint fails Refusal {
+  IdealPoint { direction: unit_at(angle) }
+}
+
+// Returns the angle from the x axis, from -pi to pi.
+pub fn IdealPoint.angle(self) -> F64 { @direction.y.atan2(@direction.x) }
+
+pub fn IdealPoint.to_disk(self) -> Vec2<F64> { @direction }
+
+pub fn IdealPoint.moved(self, motion: Motion) -> IdealPoint { ray_end(motion, @ray()) }
+
+fn IdealPoint.ray(self) -> Vec3<F64> { Vec3.of(@direction, 1.0) }
+
+// Returns the ideal point that a motion takes a ray of the cone to.
+fn ray_end(motion: Motion, ray: Vec3<F64>) -> IdealPoint {
+  IdealPoint { direction: direction_of(motion.carry(ray, norm: 0.0).xy()) }
+}
+
+// Returns how far apart two ideal points are in the disk. Taking the lesser coordinates from the
+// greater lets the prover see that their order doesn't matter.
+fn rim_gap(a: IdealPoint, b: IdealPoint) -> F64 {
+  (p, q) = (a.direction, b.direction)
+  vec2(max(p.x, q.x) - min(p.x, q.x), max(p.y, q.y) - min(p.y, q.y)).length()
+}
+
+// Every line is made here.
+pub fn Line.between(start: IdealPoint, end: IdealPoint) -> Line fails Refusal {
+  if start == end { fail :same_point }
+  if not (rim_gap(start, end) >= min_width) { fail :too_near_rim }
+  Line { start, end }
+}
+
+// Returns the line that runs through one point and then another.
+pub fn Line.through(from: Point, to: Point) -> Line fails Refusal {
+  frame = Motion.placement(from, facing: to)
+  Line.between(ray_end(frame, vec3(-1.0, 0.0, 1.0)), ray_end(frame, vec3(1.0, 0.0, 1.0)))
+}
+
+// Returns the line that runs through a point and ends at an ideal point.
+pub fn Line.toward(from: Point, end: IdealPoint) -> Line fails Refusal {
+  frame = outward_frame(from)
+  Line.between(ray_end(frame, Vec3.of(-end.moved(frame.inverse()).direction, 1.0)), end)
+}
+
+// Returns the line of points that are equally far from two others. The first is on its left.
+pub fn Line.bisector(left: Point, right: Point) -> Line fails Refusal {
+  crossing_line(Motion.placement(left, facing: right), (left.distance_to(right) / 2.0).sinh())
+}
+
+// Returns the line through a point that crosses this one at a right angle, from right to left.
+pub fn Line.perpendicular_through(self, point: Point) -> Line fails Refusal {
+  crossing_line(@frame(), @sinh_along(point))
+}
+
+// Returns the line that crosses a frame's x axis at a right angle, at the distance with this sinh.
+fn crossing_line(frame: Motion, sinh: F64) -> Line {
+  cosh = (1.0 + sinh * sinh).sqrt()
+  Line.between(ray_end(frame, vec3(sinh, -1.0, cosh)), ray_end(frame, vec3(sinh, 1.0, cosh)))
+}
+
+pub fn Line.reversed(self) -> Line { Line { start: @end, end: @start } }
+
+pub fn Line.moved(self, motion: Motion) -> Line fails Refusal {
+  // Ends that the motion has squeezed together weren't the same point.
+  Line.between(@start.moved(motion), @end.moved(motion)) catch _ { fail :too_near_rim }
+}
+
+// The distance is positive for a point on the line's left.
+pub fn Line.signed_distance_to(self, point: Point) -> F64 { @local(point).y.asinh() }
+
+pub fn Line.distance_to(self, point: Point) -> F64 { @signed_distance_to(point).abs() }
+
+pub fn Line.nearest_point(self, point: Point) -> Point fails Refusal {
+  point_along(@frame(), @sinh_along(point).asinh())
+}
+
+pub fn Motion.reflection(line: Line) -> Motion { Motion.mirror().within(line.frame()) }
+
+// Returns the sinh of how far along the line a point lies, from the origin of the line's frame.
+fn Line.sinh_along(self, point: Point) -> F64 {
+  local = @local(point)
+  local.x / (1.0 + local.y * local.y).sqrt()
+}
+
+// Returns a point's coordinates in the line's frame.
+fn Line.local(self, point: Point) -> Vec3<F64> { @frame().inverse().carry(point.to_hyperboloid()) }
+
+// Returns the motion that takes the x axis to this line, and the center to its nearest point on it.
+fn Line.frame(self) -> Motion {
+  (start, end) = (@start.direction, @end.direction)
+  (middle, half_chord) = ((start + end) / 2.0, (end - start) / 2.0)
+
+  // These are of half the angle from the start counterclockwise to the end.
+  sin = half_chord.length()
+  cos = middle.length().copysign(start.cross(end))
+
+  // Both terms point to the line's right. The first is accurate for a line near the rim, and the
+  // second for one near the center.
+  rightward = direction_of(middle * cos + vec2(half_chord.y, -half_chord.x) * sin)
+  stretch = if cos >= 0.0 { (1.0 + cos) / sin } else { sin / (1.0 - cos) }
+  Motion { first_turn: vec2(0.0, 1.0), stretch, last_turn: rightward }
+}
