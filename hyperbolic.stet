@@ -7,7 +7,7 @@ pub module
 
 import vectors { Vec2, Vec3, vec2, vec3 }
 
-part src/points, src/models, src/motions, src/measures, src/lines
+part src/points, src/models, src/motions, src/measures, src/lines, src/relations
 
 // No point is farther than this from the center. Coordinates grow exponentially with the distance,
 // so beyond it their rounding errors would exceed the tolerance.
