@@ -5,9 +5,10 @@
 
 pub module
 
+import math { tau }
 import vectors { Vec2, Vec3, vec2, vec3 }
 
-part src/points, src/models, src/motions, src/measures, src/lines, src/relations
+part src/points, src/models, src/motions, src/measures, src/lines, src/relations, src/circles
 
 // No point is farther than this from the center. Coordinates grow exponentially with the distance,
 // so beyond it their rounding errors would exceed the tolerance.
@@ -18,7 +19,13 @@ pub const max_radius = 20.0
 pub const tolerance = 1e-6
 
 // Why a value couldn't be made.
-pub type Refusal = not_finite | outside_model | too_near_rim | same_point
+pub type Refusal =
+  | not_finite
+  | outside_model
+  | too_near_rim
+  | same_point
+  | negative_radius
+  | same_circle
 
 Refusal is Shown {
   fn text(self) -> Text {
@@ -27,6 +34,8 @@ Refusal is Shown {
       :outside_model => "the coordinates aren't inside the model"
       :too_near_rim => "that's too near the rim to represent reliably"
       :same_point => "the points are too close together to give a direction"
+      :negative_radius => "a circle's radius is negative"
+      :same_circle => "the circles are the same, so they meet everywhere"
     }
   }
 }

@@ -96,6 +96,11 @@ pub fn Line.nearest_point(self, point: Point) -> Point fails Refusal {
 
 pub fn Motion.reflection(line: Line) -> Motion { Motion.mirror().within(line.frame()) }
 
+fn Line.width(self) -> F64 { rim_gap(@start, @end) }
+
+// Returns the height on the hyperboloid of the line's nearest point to the center.
+fn Line.least_height(self) -> F64 { 2.0 / @width() }
+
 // Returns the sinh of how far along the line a point lies, from the origin of the line's frame.
 fn Line.sinh_along(self, point: Point) -> F64 {
   local = @local(point)

@@ -39,8 +39,10 @@ fn unit_at(angle: F64) -> Vec2<F64> {
 pub fn Point.tolerance(self) -> F64 {
   claim 0.0 < result <= tolerance
 
-  1e-12 + 4e-15 * @t
+  tolerance_at(@t)
 }
+
+fn tolerance_at(height: F64) -> F64 { 1e-12 + 4e-15 * height }
 
 pub fn Point.distance_to(self, other: Point) -> F64 {
   // The textbook acosh(t t' - x x' - y y') subtracts huge terms, and so has no correct digits for

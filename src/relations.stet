@@ -61,8 +61,6 @@ pub fn Line.distance_to_line(self, other: Line) -> F64 {
   2.0 * (gaps / (@width() * other.width())).sqrt().asinh()
 }
 
-fn Line.width(self) -> F64 { rim_gap(@start, @end) }
-
 fn margin_for(width: F64) -> F64 { end_margin * width + rim_noise }
 
 // Whether the two lines' ends take turns, going around the rim.

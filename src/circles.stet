@@ -1,0 +1,80 @@
+// Circles, and where they meet lines and each other.
+
+part of hyperbolic
+
+// The center is always in range, but part of a large circle may not be.
+pub type Circle { pub readonly center: Point, pub readonly radius: F64 }
+  claim 0.0 <= @radius <= max_distance
+
+// It's refused if the radius is so large that no point of any such circle would be in range.
+pub fn Circle.new(center: Point, radius: F64) -> Circle fails Refusal {
+  check_finite(radius)
+  if radius < 0.0 { fail :negative_radius }
+  if radius > max_distance { fail :too_near_rim }
+  Circle { center, radius }
+}
+
+pub fn Circle.circumference(self) -> F64 { tau * @radius.sinh() }
+
+pub fn Circle.area(self) -> F64 { 2.0 * tau * (@radius / 2.0).sinh().powi(2) }
+
+// Whether a point is inside the circle, or on it to within rounding.
+pub fn Circle.contains(self, point: Point) -> Bool {
+  @center.distance_to(point) <= @radius + max(@center.tolerance(), point.tolerance())
+}
+
+// Returns the point of the circle whose radius sets out at an angle to the disk's x axis.
+pub fn Circle.point_at(self, angle: F64) -> Point fails Refusal {
+  outward = outward_frame(@center)
+  first_turn = turned(unit_at(angle), flipped(outward.last_turn))
+  point_along(Motion { ..outward, first_turn }, @radius)
+}
+
+pub fn Circle.moved(self, motion: Motion) -> Circle fails Refusal {
+  Circle { center: @center.moved(motion), radius: @radius }
+}
+
+// Returns up to two points, in the order that the line reaches them. A line that touches the circle
+// to within rounding gives one. It's refused if either is too near the rim.
+pub fn Circle.intersections_with_line(self, line: Line) -> List<Point> fails Refusal {
+  offset = line.distance_to(@center)
+  margin = tolerance_at(max(@center.t, line.least_height()))
+  if offset > @radius + margin { return [] }
+  if offset >= @radius - margin { return [line.nearest_point(@center)] }
+
+  // This is Pythagoras's theorem, cosh(radius) = cosh(offset) cosh(half_chord), in a form that
+  // keeps its digits for a short chord.
+  half_chord =
+    (((@radius - offset).sinh() * (@radius + offset).sinh()).sqrt() / offset.cosh()).asinh()
+  (frame, middle) = (line.frame(), line.sinh_along(@center).asinh())
+  [point_along(frame, middle - half_chord), point_along(frame, middle + half_chord)]
+}
+
+// Returns up to two points, and first the one on the right of the way to the other's center.
+// Circles that touch to within rounding give one. It's refused if either is too near the rim, or if
+// the circles are the same.
+pub fn Circle.intersections_with_circle(self, other: Circle) -> List<Point> fails Refusal {
+  apart = @center.distance_to(other.center)
+  margin = max(@center.tolerance(), other.center.tolerance())
+  if apart <= margin and (@radius - other.radius).abs() <= margin { fail :same_circle }
+
+  // The centers and a common point make a triangle. These say how much shorter each of its sides is
+  // than the other two together.
+  apart_slack = @radius + other.radius - apart
+  own_slack = apart + other.radius - @radius
+  other_slack = apart + @radius - other.radius
+  if min(apart_slack, min(own_slack, other_slack)) < -margin { return [] }
+
+  frame = facing_frame(@center, other.center)
+  if min(apart_slack, own_slack) <= margin { return [point_along(frame, @radius)] }
+  if other_slack <= margin { return [point_along(frame, -@radius)] }
+
+  // This is the half-angle formula, for the triangle's angle at this circle's center.
+  cos = (((apart + @radius + other.radius) / 2.0).sinh() * (other_slack / 2.0).sinh()).sqrt()
+  sin = ((apart_slack / 2.0).sinh() * (own_slack / 2.0).sinh()).sqrt()
+  half = direction_of(vec2(cos, sin))
+  leftward = turned(half, half)
+  [flipped(leftward), leftward].map(turn => {
+    point_along(Motion { ..frame, first_turn: turned(frame.first_turn, turn) }, @radius)
+  })
+}

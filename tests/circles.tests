@@ -1,0 +1,125 @@
+import hyperbolic { Circle, Line, Motion, Point }
+import math { pi, tau }
+import random
+import ./samples {
+  any_angle, any_distinct_pair, any_motion, any_pair, any_point, between, is_same_point, rounds,
+  tolerance_of, true_distance, x_axis,
+}
+
+test "a circle's size is Euclidean when it's small, and grows exponentially" {
+  tiny = Circle(Point.center(), 1e-9)
+  expect tiny.area().is_near(pi * 1e-18, 1e-32) and tiny.circumference().is_near(tau * 1e-9, 1e-23)
+  large = Circle(Point.polar(4.0, 1.0), 2.0.ln())
+  expect large.area().is_near(tau / 4.0, 1e-14) and large.circumference().is_near(tau * 0.75, 1e-14)
+}
+
+test "a circle's points are its radius from its center" (seed: u32) {
+  var rng = random.new(seed)
+  for _ in 0..rounds {
+    circle = Circle(any_point(edit rng, 10.0), between(edit rng, 0.001, 5.0))
+    (angle, motion) = (between(edit rng, -3.1, 3.1), any_motion(edit rng, 4.0))
+    point = circle.point_at(angle)
+    margin = tolerance_of([circle.center, point])
+    expect true_distance(circle.center, point).is_near(circle.radius, margin)
+    expect circle.center.signed_angle(circle.point_at(0.0), point).is_near(angle, 1e-6)
+    expect circle.contains(point) and not circle.contains(circle.center.toward(point, 1.001))
+    expect is_same_point(circle.moved(motion).center, circle.center.moved(motion))
+    expect circle.moved(motion).radius == circle.radius
+  }
+}
+
+test "an angle of 0 sets out along the disk's x axis" {
+  center = Point.polar(2.0, 1.0)
+  step = Circle(center, 1e-6).point_at(0.0).to_disk() - center.to_disk()
+  expect step.y.atan2(step.x).is_near(0.0, 1e-5)
+}
+
+test "a line through two points of a circle meets it at those, in order" (seed: u32) {
+  var rng = random.new(seed)
+  for _ in 0..rounds {
+    circle = Circle(Point.center().moved(any_motion(edit rng, 17.0)), between(edit rng, 1.0, 2.9))
+    angle = any_angle(edit rng)
+    (a, b) = (circle.point_at(angle), circle.point_at(angle + between(edit rng, 1.0, 5.0)))
+    found = circle.intersections_with_line(Line.through(a, b))
+    expect found is [first, second]
+      and is_same_point(first, a, [b, circle.center])
+      and is_same_point(second, b, [a, circle.center])
+  }
+}
+
+test "a line touches a circle once, and misses a slightly smaller one" (seed: u32) {
+  var rng = random.new(seed)
+  for _ in 0..rounds {
+    (center, point) = any_distinct_pair(edit rng, 18.0)
+    radius = true_distance(center, point)
+    if radius < 0.1 { continue }
+    tangent = Line.through(center, point).perpendicular_through(point)
+    found = Circle(center, radius).intersections_with_line(tangent)
+    expect found is [only] and is_same_point(only, point, [center])
+    expect Circle(center, radius - 1e-5).intersections_with_line(tangent).is_empty()
+  }
+}
+
+test "two circles through a point meet, at points that are on both" (seed: u32) {
+  var rng = random.new(seed)
+  for _ in 0..rounds {
+    (a, b) = any_distinct_pair(edit rng, 6.0)
+    point = any_point(edit rng, 6.0)
+    motion = any_motion(edit rng, 1.0)
+    first = Circle(a, true_distance(a, point)).moved(motion)
+    second = Circle(b, true_distance(b, point)).moved(motion)
+    found = first.intersections_with_circle(second)
+    expect not found.is_empty() and found.size == second.intersections_with_circle(first).size
+    for common in found {
+      margin = 2.0 * tolerance_of([first.center, second.center, common])
+      expect true_distance(first.center, common).is_near(first.radius, margin)
+      expect true_distance(second.center, common).is_near(second.radius, margin)
+    }
+  }
+}
+
+test "circles meet at the corners of an equilateral triangle, right and then left" (seed: u32) {
+  var rng = random.new(seed)
+  for _ in 0..rounds {
+    (a, b) = any_pair(edit rng, 18.0)
+    side = true_distance(a, b)
+    if not (0.1 < side < 1.9) { continue }
+    corner = (side.cosh() / (1.0 + side.cosh())).acos()
+    expect Circle(a, side).intersections_with_circle(Circle(b, side)) is [right, left]
+      and is_same_point(right, b.moved(Motion.rotation(-corner, a)), [a, b])
+      and is_same_point(left, b.moved(Motion.rotation(corner, a)), [a, b])
+  }
+}
+
+test "huge circles around far points meet accurately near the center" {
+  (a, b, point) = (Point.polar(20.0, 0.0), Point.polar(20.0, 2.0), Point.polar(1.0, 4.0))
+  found =
+    Circle(a, true_distance(a, point)).intersections_with_circle(Circle(b, true_distance(b, point)))
+  expect found.size == 2 and found.any(common => is_same_point(common, point, [a]))
+}
+
+fn on_axis(center: F64, radius: F64) -> Circle { Circle(Point.polar(center, 0.0), radius) }
+
+test "circles that touch, from outside or inside, meet once" {
+  (other, at) = each((on_axis(4.0, 1.0), 3.0), (on_axis(2.5, 0.5), 3.0), (on_axis(2.0, 3.0), -1.0))
+  expect on_axis(1.0, 2.0).intersections_with_circle(other) is [only]
+    and is_same_point(only, Point.polar(at, 0.0))
+}
+
+test "circles that are apart or nested don't meet" {
+  other = each(on_axis(4.0, 0.9), on_axis(1.5, 1.0), on_axis(1.5, 3.0), on_axis(1.0, 1.0))
+  expect on_axis(1.0, 2.0).intersections_with_circle(other).is_empty()
+}
+
+test "a circle with no radius is a point" {
+  expect on_axis(1.0, 0.0).intersections_with_line(x_axis()).size == 1
+  expect on_axis(1.0, 0.0).intersections_with_circle(on_axis(3.0, 2.0)).size == 1
+}
+
+test "what a circle refuses" {
+  expect on_axis(0.0, -1.0) fails :negative_radius
+  expect on_axis(0.0, F64.nan()) fails :not_finite
+  expect on_axis(0.0, 41.0) fails :too_near_rim
+  expect on_axis(15.0, 10.0).intersections_with_line(x_axis()) fails :too_near_rim
+  expect on_axis(1.0, 2.0).intersections_with_circle(on_axis(1.0, 2.0)) fails :same_circle
+}
