@@ -8,7 +8,14 @@ pub module
 import math { tau }
 import vectors { Vec2, Vec3, vec2, vec3 }
 
-part src/points, src/models, src/motions, src/measures, src/lines, src/relations, src/circles
+part src/points
+part src/models
+part src/motions
+part src/measures
+part src/lines
+part src/relations
+part src/circles
+part src/drawing
 
 // No point is farther than this from the center. Coordinates grow exponentially with the distance,
 // so beyond it their rounding errors would exceed the tolerance.

@@ -1,9 +1,26 @@
 // Laws that compare several calls. This file is only here for its proofs.
 
-import ./hyperbolic { Line }
+import ./hyperbolic { Line, Point, Segment }
 
 pub proof fn relation_ignores_order(a: Line, b: Line) { claim a.relation_to(b) == b.relation_to(a) }
 
 pub proof fn relation_ignores_direction(a: Line, b: Line) {
   claim a.reversed().relation_to(b) == a.relation_to(b)
+}
+
+// A line goes through the center if its ends are opposite. This leaves room for their rounding.
+pub proof fn diameter_is_straight(line: Line) {
+  require line.start.to_disk().x.abs() <= 1.01, line.start.to_disk().y.abs() <= 1.01
+  require line.start.to_disk().length_squared() >= 0.99
+  require (line.start.to_disk().x + line.end.to_disk().x).abs() <= 1e-7
+  require (line.start.to_disk().y + line.end.to_disk().y).abs() <= 1e-7
+
+  claim line.to_disk() is :straight(from, to)
+    and identical(from, line.start.to_disk())
+    and identical(to, line.end.to_disk())
+}
+
+pub proof fn radius_is_straight(point: Point) {
+  claim Segment { from: Point.center(), to: point }.to_disk() is :straight(_, _)
+  claim Segment { from: point, to: Point.center() }.to_disk() is :straight(_, _)
 }

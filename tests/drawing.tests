@@ -1,0 +1,136 @@
+import hyperbolic { Arc, Circle, IdealPoint, Line, Motion, Point, Segment, Stroke, svg_path }
+import math { pi }
+import random
+import ./samples {
+  any_angle, any_distinct_pair, any_length, any_pair, any_point, between, rounds, x_axis,
+}
+import vectors { Vec2, vec2 }
+
+// Returns the place that a pen has reached, a fraction of the way through drawing a stroke.
+fn pen_at(stroke: Stroke, fraction: F64) -> Vec2<F64> {
+  match stroke {
+    :straight(from, to) => from.mix(to, fraction)
+    :arc(arc) => {
+      angle = arc.start_angle() + fraction * arc.sweep
+      arc.center + vec2(angle.cos(), angle.sin()) * arc.radius
+    }
+  }
+}
+
+// Whether a stroke goes from one place to another, and passes a third on the way.
+fn joins(stroke: Stroke, from: Vec2<F64>, to: Vec2<F64>, via: Vec2<F64>) -> Bool {
+  miss = match stroke {
+    :straight(_, _) => (via - from).cross((to - from).normalize_or_zero()).abs()
+    :arc(arc) => ((via - arc.center).length() - arc.radius).abs()
+  }
+
+  // The longer way round a circle would take the pen farther than this from the ends.
+  is_shorter_way = (pen_at(stroke, 0.5) - from).length() <= (to - from).length() + 1e-15
+  margin = 1e-6 * (to - from).length() + 1e-14 * (1.0 + from.length())
+  is_shorter_way
+    and max(miss, max((pen_at(stroke, 0.0) - from).length(), (pen_at(stroke, 1.0) - to).length()))
+      <= margin
+}
+
+test "a segment's stroke joins its ends by way of its midpoint" (seed: u32) {
+  var rng = random.new(seed)
+  for _ in 0..rounds {
+    (from, to) = any_pair(edit rng)
+    stroke = Segment { from, to }.to_disk()
+    expect joins(stroke, from.to_disk(), to.to_disk(), from.midpoint(to).to_disk())
+  }
+}
+
+test "a line's arc passes through its points, and meets the rim at right angles" (seed: u32) {
+  var rng = random.new(seed)
+  for _ in 0..rounds {
+    (a, b) = any_distinct_pair(edit rng)
+    line = Line.through(a, b)
+    expect joins(line.to_disk(), line.start.to_disk(), line.end.to_disk(), a.to_disk())
+    if line.to_disk() is :arc(arc) {
+      expect (arc.center.length_squared() / (1.0 + arc.radius * arc.radius)).is_near(1.0, 1e-14)
+    }
+  }
+}
+
+test "lines and segments through the center are straight" (seed: u32) {
+  var rng = random.new(seed)
+  for _ in 0..rounds {
+    (angle, length) = (any_angle(edit rng), 1e-9 + any_length(edit rng, 19.99))
+    (point, opposite) =
+      (Point.polar(length, angle), Point.polar(any_length(edit rng, 20.0), angle + pi))
+    expect Line.through(Point.center(), point).to_disk() is :straight(_, _)
+    expect Line.through(point, Point.center()).to_disk() is :straight(_, _)
+    expect Segment { from: point, to: opposite }.to_disk() is :straight(_, _)
+    expect Segment { from: point, to: Point.polar(20.0, angle) }.to_disk() is :straight(_, _)
+    if not point.coincides_with(opposite) {
+      expect Line.through(point, opposite).to_disk() is :straight(_, _)
+    }
+
+    // This one has been to the rim and back.
+    away = Motion.step(length, any_angle(edit rng))
+    expect x_axis().moved(away).moved(away.inverse()).to_disk() is :straight(_, _)
+  }
+}
+
+test "a line is an arc once it misses the center by more than the tolerance" {
+  expect x_axis().moved(Motion.step(0.9e-6, pi / 2.0)).to_disk() is :straight(_, _)
+  expect x_axis().moved(Motion.step(1.1e-6, pi / 2.0)).to_disk() is :arc(_)
+}
+
+test "a quarter of the rim is joined by a quarter circle" {
+  expect Line.between(IdealPoint.at(0.0), IdealPoint.at(pi / 2.0)).to_disk() is :arc(arc)
+    and (arc.center - vec2(1.0, 1.0)).length() < 1e-15
+    and arc.radius.is_near(1.0, 1e-15)
+    and arc.sweep.is_near(-pi / 2.0, 1e-15)
+}
+
+test "a circle's pictures pass through its points" (seed: u32) {
+  var rng = random.new(seed)
+  for _ in 0..rounds {
+    circle = Circle(any_point(edit rng, 10.0), between(edit rng, 0.0, 9.0))
+    point = circle.point_at(any_angle(edit rng))
+    (disk, half) = (circle.to_disk(), circle.to_half_plane())
+    expect (point.to_disk() - disk.center).length().is_near(disk.radius, 1e-14)
+    margin = point.tolerance() * half.center.length()
+    expect (point.to_half_plane() - half.center).length().is_near(half.radius, margin)
+  }
+}
+
+test "strokes in the half-plane pass through their points" (seed: u32) {
+  var rng = random.new(seed)
+  for _ in 0..rounds {
+    (from, to) = any_distinct_pair(edit rng, 5.0)
+    middle = from.midpoint(to).to_half_plane()
+    stroke = Segment { from, to }.to_half_plane()
+    expect joins(stroke, from.to_half_plane(), to.to_half_plane(), middle)
+    match Line.through(from, to).to_half_plane() {
+      :vertical(x) => expect x.is_near(middle.x, 1e-6 * middle.y)
+      :semicircle(arc) => {
+        expect joins(:arc(arc), arc.from, arc.to, middle)
+        expect arc.center.y == 0.0 and pen_at(:arc(arc), 0.5).y > 0.0
+      }
+    }
+  }
+}
+
+test "a line that ends at the top of the disk is vertical in the half-plane" {
+  line = Line.through(Point.from_half_plane(3.0, 1.0), Point.from_half_plane(3.0, 2.0))
+  expect each(line, line.reversed()).to_half_plane() is :vertical(x) and x.is_near(3.0, 1e-13)
+  expect IdealPoint.at(pi / 2.0).to_half_plane() is none
+}
+
+test "an ideal point comes back from the half-plane" {
+  x = each(0.0, 1.0, -0.3, 250.0)
+  expect IdealPoint.from_half_plane(x).to_half_plane() is some(back) and back.is_near(x, 1e-10)
+  expect IdealPoint.from_half_plane(1.0).angle() == 0.0
+}
+
+test "an SVG path moves once, and then follows each stroke" {
+  (right, top) = (vec2(1.0, 0.0), vec2(0.0, 1.0))
+  arc = Arc { from: right, to: top, center: vec2(1.0, 1.0), radius: 1.0, sweep: -pi / 2.0 }
+  back = Arc { ..arc, from: top, to: right, sweep: pi / 2.0 }
+  expect svg_path([:arc(arc), :straight(top, vec2(0.0, -0.5))]) == "M1 0A1 1 0 0 0 0 1L0 -0.5"
+  expect svg_path([:arc(back)]) == "M0 1A1 1 0 0 1 1 0"
+  expect svg_path([]) == ""
+}
