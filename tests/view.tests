@@ -1,0 +1,111 @@
+import hyperbolic { Line, Motion, Point, View }
+import math { pi, tau }
+import random
+import ./samples { any_angle, any_motion, any_point, between, is_same_point, rounds, true_distance }
+
+test "dragging and looking bring the right points to the right places" (seed: u32) {
+  var rng = random.new(seed), view = View.new()
+  for _ in 0..rounds {
+    (before, target) = (view.focus, any_point(edit rng, 13.0))
+    view.look_at(target)
+    expect is_same_point(view.focus, target, [before])
+    expect is_same_point(target.moved(view.motion), Point.center(), [before, target])
+
+    (from, to) = (any_point(edit rng, 3.0), any_point(edit rng, 3.0))
+    grabbed = from.moved(view.motion.inverse())
+    view.drag(from, to)
+    expect true_distance(grabbed.moved(view.motion), to) <= hyperbolic.tolerance
+  }
+}
+
+test "a view that's never recentered stops at the limit, and stays usable" {
+  var view = View.new()
+  for _ in 0..20 { view.move(Motion.step(-1.0)) }
+  expect view.move(Motion.step(-1.0)) fails :too_near_rim
+  expect is_same_point(view.focus, Point.polar(20.0, 0.0))
+  view.look_at(Point.polar(20.0, pi))
+  expect is_same_point(view.focus, Point.polar(20.0, pi))
+}
+
+// The corners of a right-angled pentagon, which tiles the plane by reflections in its sides.
+fn pentagon() -> List<Point> {
+  List.filled_by(5, i => Point.polar((1.0 / (pi / 5.0).tan()).acosh(), tau * F64(i) / 5.0))
+}
+
+fn across_each_side(corners: [Point]) -> List<Motion> {
+  List.filled_by(5, i => Motion.reflection(Line.through(corners[i], corners[(i + 1) % 5])))
+}
+
+test "after thousands of tiles, the picture is as accurate as at the start" {
+  corners = pentagon()
+  neighbors = across_each_side(corners)
+  var rng = random.new(1), view = View.new(), tiles_crossed = 0
+  for _ in 0..20_000 {
+    stride = Motion.rotation(between(edit rng, -0.3, 0.3)).then(Motion.step(-0.5))
+    var expected = corners.map(corner => corner.moved(view.motion).moved(stride))
+    view.move(stride)
+    while view.recenter(neighbors) is some(side) {
+      // The corners of the side that was crossed are in both tiles, so they mustn't jump.
+      shown = corners.map(corner => corner.moved(view.motion))
+      for i in [side, (side + 1) % 5] { expect true_distance(shown[i], expected[i]) < 1e-13 }
+      expected = shown
+      tiles_crossed += 1
+    }
+
+    // The focus is in the anchor's tile, which still has its shape.
+    expect true_distance(view.focus, Point.center()) < 0.85
+    (first, second) = (corners[0].moved(view.motion), corners[1].moved(view.motion))
+    expect true_distance(first, second).is_near(true_distance(corners[0], corners[1]), 1e-13)
+  }
+
+  expect tiles_crossed > 5000
+}
+
+test "a walk 5,000 nodes down a tree and back finds every node where it was" {
+  branches = [-1.0, 1.0].map(angle => Motion.step(1.5).then(Motion.rotation(angle)))
+  var rng = random.new(2), view = View.new(), path = List<Int>()
+  for _ in 0..5000 {
+    branch = rng.below(2)
+    view.look_at(Point.center().moved(branches[branch]))
+    expect view.recenter(branches) == branch
+    path.push(branch)
+  }
+
+  for branch in reverse path {
+    to_parent = branches[branch].inverse()
+    view.look_at(Point.center().moved(to_parent))
+    expect view.recenter([branches[0], branches[1], to_parent]) == 2
+  }
+
+  // It's back at the root, and facing the way that it first did.
+  landmark = Point.polar(1.0, 0.5)
+  expect true_distance(landmark.moved(view.motion), landmark) < 1e-10
+}
+
+test "a tie between two anchors doesn't swap them forever" {
+  corners = pentagon()
+  var view = View.new()
+  view.look_at(each(corners[0], corners[0].midpoint(corners[1])))
+  expect view.recenter(across_each_side(corners)) is none
+  expect view.recenter([]) is none and view.recenter([Motion.step(39.0)]) is none
+}
+
+test "changing the anchor doesn't move the picture" (seed: u32) {
+  var rng = random.new(seed), view = View.new()
+  view.move(any_motion(edit rng, 6.0))
+  (placement, point) = (any_motion(edit rng, 6.0), any_point(edit rng, 6.0))
+  before = point.moved(placement).moved(view.motion)
+  view.recenter_on(placement)
+  expect is_same_point(point.moved(view.motion), before, [point.moved(placement), point])
+}
+
+test "a scene without anchors can follow the view for any distance" {
+  var rng = random.new(3), view = View.new(), companion = Point.polar(1.0, 0.0)
+  for _ in 0..1000 {
+    view.move(Motion.step(5.0, any_angle(edit rng)))
+    on_screen = companion.moved(view.motion)
+    companion = companion.moved(view.recenter_scene())
+    expect is_same_point(companion.moved(view.motion), on_screen) and view.focus == Point.center()
+    companion = Point.center().toward(companion, 0.2)
+  }
+}
