@@ -1,0 +1,16 @@
+import system { FakeLog, FakeStdout }
+
+test "the visible tiles cover about the area within the horizon" {
+  corners = pentagon()
+  neighbors = edges_of(corners).map(edge => Motion.reflection(Line.through(edge.from, edge.to)))
+  covered = F64(visible_tiles(View.new(), neighbors).size) * hyperbolic.polygon_area(corners)
+  expect (covered / Circle(Point.center(), horizon).area()).is_near(1.0, 0.1)
+}
+
+test "the demo prints a whole picture" {
+  var stdout = FakeStdout.new()
+  code = with Console = edit stdout, Log = FakeLog.new() { main() }
+  svg = stdout.out.utf8_lossy()
+  expect code == 0
+  expect svg.starts_with("<svg") and svg.ends_with("</svg>\n") and not svg.contains("NaN")
+}
