@@ -46,7 +46,7 @@ pub fn Circle.intersections_with_line(self, line: Line) -> List<Point> fails Ref
   // keeps its digits for a short chord.
   half_chord =
     (((@radius - offset).sinh() * (@radius + offset).sinh()).sqrt() / offset.cosh()).asinh()
-  (frame, middle) = (line.frame(), line.sinh_along(@center).asinh())
+  (frame, middle) = (line.frame(), line.sinh_along(@center.to_hyperboloid()).asinh())
   [point_along(frame, middle - half_chord), point_along(frame, middle + half_chord)]
 }
 

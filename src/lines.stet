@@ -27,7 +27,13 @@ pub fn IdealPoint.angle(self) -> F64 { @direction.y.atan2(@direction.x) }
 
 pub fn IdealPoint.to_disk(self) -> Vec2<F64> { @direction }
 
-pub fn IdealPoint.moved(self, motion: Motion) -> IdealPoint { ray_end(motion, @ray()) }
+// A motion that's longer than max_radius can magnify part of the rim so much that rounding would
+// decide where a point of it went. Such a point is refused.
+pub fn IdealPoint.moved(self, motion: Motion) -> IdealPoint fails Refusal {
+  magnification = 1.0 / motion.carry(@ray(), norm: 0.0).z
+  if magnification > 2.0 * max_height { fail :too_near_rim }
+  ray_end(motion, @ray())
+}
 
 fn IdealPoint.ray(self) -> Vec3<F64> { Vec3.of(@direction, 1.0) }
 
@@ -59,7 +65,8 @@ pub fn Line.through(from: Point, to: Point) -> Line fails Refusal {
 // Returns the line that runs through a point and ends at an ideal point.
 pub fn Line.toward(from: Point, end: IdealPoint) -> Line fails Refusal {
   frame = outward_frame(from)
-  Line.between(ray_end(frame, Vec3.of(-end.moved(frame.inverse()).direction, 1.0)), end)
+  ahead = ray_end(frame.inverse(), end.ray())
+  Line.between(ray_end(frame, Vec3.of(-ahead.direction, 1.0)), end)
 }
 
 // Returns the line of points that are equally far from two others. The first is on its left.
@@ -69,7 +76,7 @@ pub fn Line.bisector(left: Point, right: Point) -> Line fails Refusal {
 
 // Returns the line through a point that crosses this one at a right angle, from right to left.
 pub fn Line.perpendicular_through(self, point: Point) -> Line fails Refusal {
-  crossing_line(@frame(), @sinh_along(point))
+  crossing_line(@frame(), @sinh_along(point.to_hyperboloid()))
 }
 
 // Returns the line that crosses a frame's x axis at a right angle, at the distance with this sinh.
@@ -80,18 +87,26 @@ fn crossing_line(frame: Motion, sinh: F64) -> Line {
 
 pub fn Line.reversed(self) -> Line { Line { start: @end, end: @start } }
 
+// It's refused if the line ends up out of range. It's also refused if a motion that's longer than
+// max_radius would bring the line's far part into view, since rounding has decided where that is.
 pub fn Line.moved(self, motion: Motion) -> Line fails Refusal {
+  new_center = motion.inverse().carry(Point.center().to_hyperboloid())
+  if @least_height() * @sinh_along(new_center).abs() > max_height { fail :too_near_rim }
+
   // Ends that the motion has squeezed together weren't the same point.
-  Line.between(@start.moved(motion), @end.moved(motion)) catch _ { fail :too_near_rim }
+  (start, end) = (ray_end(motion, @start.ray()), ray_end(motion, @end.ray()))
+  Line.between(start, end) catch _ { fail :too_near_rim }
 }
 
 // The distance is positive for a point on the line's left.
-pub fn Line.signed_distance_to(self, point: Point) -> F64 { @local(point).y.asinh() }
+pub fn Line.signed_distance_to(self, point: Point) -> F64 {
+  @local(point.to_hyperboloid()).y.asinh()
+}
 
 pub fn Line.distance_to(self, point: Point) -> F64 { @signed_distance_to(point).abs() }
 
 pub fn Line.nearest_point(self, point: Point) -> Point fails Refusal {
-  point_along(@frame(), @sinh_along(point).asinh())
+  point_along(@frame(), @sinh_along(point.to_hyperboloid()).asinh())
 }
 
 pub fn Motion.reflection(line: Line) -> Motion { Motion.mirror().within(line.frame()) }
@@ -102,13 +117,13 @@ fn Line.width(self) -> F64 { rim_gap(@start, @end) }
 fn Line.least_height(self) -> F64 { 2.0 / @width() }
 
 // Returns the sinh of how far along the line a point lies, from the origin of the line's frame.
-fn Line.sinh_along(self, point: Point) -> F64 {
+fn Line.sinh_along(self, point: Vec3<F64>) -> F64 {
   local = @local(point)
   local.x / (1.0 + local.y * local.y).sqrt()
 }
 
 // Returns a point's coordinates in the line's frame.
-fn Line.local(self, point: Point) -> Vec3<F64> { @frame().inverse().carry(point.to_hyperboloid()) }
+fn Line.local(self, point: Vec3<F64>) -> Vec3<F64> { @frame().inverse().carry(point) }
 
 // Returns the motion that takes the x axis to this line, and the center to its nearest point on it.
 fn Line.frame(self) -> Motion {

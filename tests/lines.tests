@@ -39,8 +39,36 @@ test "a moved line passes through its moved points" (seed: u32) {
     (a, b) = any_distinct_pair(edit rng)
     motion = any_motion_for(edit rng, a)
     moved = a.moved(motion)
-    expect Line.through(a, b).moved(motion).distance_to(moved) <= tolerance_of([a, moved])
+    line = Line.through(a, b).moved(motion) catch :too_near_rim {
+      expect motion.displacement() > hyperbolic.max_radius
+      continue
+    }
+
+    expect line.distance_to(moved) <= tolerance_of([a, moved])
   }
+}
+
+test "a line that's slid along itself stays put, until that would be a guess" (seed: u32) {
+  var rng = random.new(seed)
+  angle = any_angle(edit rng)
+  line = Line.through(Point.center(), Point.polar(1.0, angle))
+  for length in 0..=40 {
+    slide = Motion.step(F64(length), angle)
+    if length <= 20 {
+      expect line.moved(slide).distance_to(Point.center()) <= hyperbolic.tolerance
+      expect (line.start.moved(slide).to_disk() - line.start.to_disk()).length()
+        <= hyperbolic.tolerance
+    } else {
+      expect line.moved(slide) fails :too_near_rim
+      expect line.start.moved(slide) fails :too_near_rim
+    }
+  }
+}
+
+test "a long motion can carry a line right across the plane" {
+  upright = x_axis().perpendicular_through(Point.polar(-19.0, 0.0))
+  expect upright.moved(Motion.step(38.0)).distance_to(Point.polar(19.0, 0.0))
+    <= hyperbolic.tolerance
 }
 
 test "a point's distance, foot, perpendicular and reflection, for a line anywhere" (seed: u32) {

@@ -112,6 +112,13 @@ test "a half turn about a point takes the center twice as far" (seed: u32) {
   expect is_same_point(Point.center().moved(half_turn), Point.polar(2.0 * length, angle))
 }
 
+test "a slight rotation about a far point moves the center by the right amount" (seed: u32) {
+  var rng = random.new(seed)
+  (radius, angle) = (any_length(edit rng, 20.0), any_length(edit rng, 1e-9))
+  rotation = Motion.rotation(angle, around: Point.polar(radius, any_angle(edit rng)))
+  expect rotation.displacement().is_near(2.0 * (radius.sinh() * (angle / 2.0).sin()).asinh(), 1e-12)
+}
+
 test "a move that ends too near the rim is refused" {
   expect Point.polar(19.0, 0.0).moved(Motion.step(1.1)) fails :too_near_rim
   expect Point.polar(-20.0, 0.0).moved(Motion.step(40.0)) succeeds
