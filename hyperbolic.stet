@@ -5,6 +5,8 @@
 
 pub module
 
+must only panic explicitly
+
 import math { tau }
 import vectors { Vec2, Vec3, vec2, vec3 }
 

@@ -2,9 +2,10 @@
 
 part of hyperbolic
 
-// Klein coordinates crowd toward the rim twice as fast as the disk's, so they can only place a
-// point reliably out to half of max_radius. This is just under 1 - tanh²(10).
-const min_klein_margin = 8.244e-9
+// Coordinates in a disk are unreliable once 1 - x² - y² is less than this. That's at max_radius in
+// the Poincaré disk, and at half of it in the Klein disk, which crowds toward the rim twice as
+// fast.
+const min_margin = 8.244e-9
 
 // Takes the first two coordinates on the hyperboloid t² - x² - y² = 1, which determine the third.
 pub fn Point.from_hyperboloid(x: F64, y: F64) -> Point fails Refusal { lift(finite_place(x, y)) }
@@ -14,18 +15,24 @@ pub fn Point.to_hyperboloid(self) -> Vec3<F64> { vec3(@x, @y, @t) }
 
 // Takes coordinates in the Poincaré disk, whose radius is 1.
 pub fn Point.from_disk(x: F64, y: F64) -> Point fails Refusal {
+  // The limit is a little over 4e-9 from the rim.
+  claim if x.abs() <= 1.0 and y.abs() <= 1.0 and x * x + y * y <= 1.0 - 8.3e-9 { succeeds }
+  claim if succeeds { x * x + y * y <= 1.0 - 8.2e-9 }
+
   place = finite_place(x, y)
   lift(place * (2.0 / margin_in_disk(place)))
 }
 
-pub fn Point.to_disk(self) -> Vec2<F64> { vec2(@x, @y) / (1.0 + @t) }
+pub fn Point.to_disk(self) -> Vec2<F64> {
+  claim result.length_squared() <= 1.0 - 8e-9
+
+  vec2(@x, @y) / (1.0 + @t)
+}
 
 // Takes coordinates in the Klein disk, and refuses those more than 10 from the center.
 pub fn Point.from_klein(x: F64, y: F64) -> Point fails Refusal {
   place = finite_place(x, y)
-  margin = margin_in_disk(place)
-  if margin < min_klein_margin { fail Refusal.too_near_rim }
-  lift(place / margin.sqrt())
+  lift(place / margin_in_disk(place).sqrt())
 }
 
 // For a point more than 10 from the center, the result is good for a picture, but from_klein
@@ -54,9 +61,12 @@ fn finite_place(x: F64, y: F64) -> Vec2<F64> {
   vec2(x, y)
 }
 
-// Returns 1 - x² - y² for a place inside the unit disk.
+// Returns 1 - x² - y² for a place that's safely inside the unit disk.
 fn margin_in_disk(place: Vec2<F64>) -> F64 {
+  // This test keeps the squares from overflowing.
+  if not (place.x.abs() < 1.0 and place.y.abs() < 1.0) { fail Refusal.outside_model }
   margin = 1.0 - place.length_squared()
   if margin <= 0.0 { fail Refusal.outside_model }
+  if margin < min_margin { fail Refusal.too_near_rim }
   margin
 }
