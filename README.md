@@ -1,3 +1,66 @@
 # hyperbolic
 
-Geometry in the hyperbolic plane, as a Stet package.
+Points, lines, circles and motions in the hyperbolic plane, for tree viewers and game boards. It computes on the hyperboloid, converts to and from the Poincaré disk, the Klein disk and the half-plane, and gives you ordinary arcs to draw.
+
+Add it to a Stet program with `stet add PATH/TO/THIS/FOLDER geometry/hyperbolic`.
+
+```stet
+import geometry/hyperbolic { Line, Motion, Point, Segment, polygon_area, svg_path }
+
+fn main() {
+  (a, b, c) = (Point.from_disk(0.5, 0.0), Point.from_disk(0.0, 0.5), Point.center())
+  Console.print(a.distance_to(b).to_fixed(4))         // 1.6807
+  Console.print(polygon_area([a, b, c]).to_fixed(4))  // 0.4900
+
+  side = Line.through(a, b)
+  median = Line.through(c, a.midpoint(b))
+  Console.print("{side.relation_to(median)}")  // crossing
+
+  // Slide the plane so that a is in the middle, and draw the side where it is then.
+  slide = Motion.translation(a, Point.center())
+  stroke = Segment { from: a.moved(slide), to: b.moved(slide) }.to_disk()
+  Console.print("{stroke is :straight(_, _)}")  // true
+  Console.print(svg_path([stroke]))
+}
+```
+
+The curvature is -1, angles are in radians, and y points up. A call that can't give a reliable answer fails with a `Refusal`, such as `too_near_rim`.
+
+| Type | Make one with | Ask it for |
+|-|-|-|
+| `Point` | `center`, `polar`, `from_disk`, `from_klein`, `from_half_plane`, `from_hyperboloid` | `to_disk` and the like, `distance_to`, `midpoint`, `toward`, `angle_between`, `signed_angle`, `coincides_with` |
+| `IdealPoint`, on the rim | `at`, `from_half_plane` | `angle`, `to_disk`, `to_half_plane` |
+| `Line` | `through`, `toward`, `between`, `bisector`, `perpendicular_through` | `relation_to`, `intersection`, `crossing_angle`, `shared_end`, `distance_to_line`, `distance_to`, `signed_distance_to`, `nearest_point` |
+| `Circle` | `Circle(center, radius)` | `area`, `circumference`, `contains`, `point_at`, `intersections_with_line`, `intersections_with_circle` |
+| `Motion` | `identity`, `step`, `translation`, `rotation`, `reflection`, `mirror`, `placement` | `then`, `inverse`, `displacement`, `is_mirrored` |
+| `View` | `new` | `move`, `drag`, `look_at`, `recenter`, `recenter_on`, `recenter_scene`, `motion`, `focus` |
+
+Points, ideal points, lines and circles have `moved(motion)`. Lines, circles and segments have `to_disk()` and `to_half_plane()` for drawing. `polygon_area` and `signed_polygon_area` take a list of vertices.
+
+## Accuracy, and traveling far
+Points can be up to 20 from the center. One operation's rounding moves a point by at most `point.tolerance()`, which is 1e-12 near the center, 5e-11 at a distance of 10, and 1e-6 at the limit. A question that's sensitive in itself magnifies that, as when lines cross at a shallow angle, or a line is extended far beyond two close points. Compare points with `coincides_with`, since `==` is exact.
+
+To go farther, store each tile or tree node relative to its neighbor, as a `Motion`, and let a `View` change which one it's anchored to:
+
+```stet
+view.move(Motion.step(-0.4))  // Walk to the right.
+while view.recenter(placements_around(anchor)) is some(index) {
+  anchor = neighbors_of(anchor)[index]
+}
+// Now view.motion takes the anchor's coordinates to the screen.
+```
+
+The picture around the anchor then stays accurate however far you go. But paths that differ by a rounding error separate exponentially, so replaying a long walk backward won't find its start. Go back by `look_at` on each anchor.
+
+demo/main.stet walks 10,000 strides over a board of pentagons this way, and prints an SVG of where it ends up. Build it with `stet build demo/main.stet -o tmp/demo`, and run `tmp/demo > tmp/board.svg`.
+
+## What's proved
+- Every `Point` has finite coordinates and is within the limit. `from_disk` accepts all coordinates more than 4.2e-9 inside the rim, and none within 4e-9 of it. `to_disk` always lands inside the rim.
+- Two lines get exactly one class, which is the same whichever is given first, and whichever way each runs. They have a crossing angle exactly when they're classed as crossing, and a shared end exactly when they're classed as meeting at infinity. `intersection` returns none exactly when they aren't classed as crossing.
+- A line whose ends are opposite, to within 1e-7, draws in the disk as a straight segment between them. A segment to or from the center is straight too.
+- A refused call leaves a `View` as it was. `recenter` either changes nothing or brings the anchor nearer to the screen's center, as `displacement` measures it.
+
+## What's only tested
+Everything about the values themselves is tested, on random figures out to the limit: that motions preserve distance, that a pair of lines gets the right class, that a line made through the center has opposite ends, that conversions come back to the same point, that distances, angles, areas, intersections and arcs are right, and that a recentered view stays accurate. The references are a separate distance formula, the textbook matrices, and figures whose answers are known.
+
+That a nearer anchor is in range is checked on every call of `recenter`.

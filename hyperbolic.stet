@@ -24,7 +24,7 @@ part src/view
 // so beyond it their rounding errors would exceed the tolerance.
 pub const max_radius = 20.0
 
-// The most that rounding moves a point in one operation. It's far less near the center, as
+// The most that one operation's rounding moves a point. It's far less near the center, as
 // Point.tolerance says.
 pub const tolerance = 1e-6
 
