@@ -1,4 +1,4 @@
-import hyperbolic { Point, max_radius }
+import hyperbolic { Point, Refusal, max_radius }
 import math { pi }
 import random
 import ./samples { any_pair, any_point, rounds, tolerance_of, true_distance }
@@ -66,6 +66,7 @@ test "coordinates outside a model are refused" {
   x = each(1.0, -2.0, 1e300)
   expect Point.from_disk(x, 0.0) fails :outside_model
   expect Point.from_klein(0.0, x) fails :outside_model
+  expect Point.from_disk(0.8, 0.8) fails :outside_model
   expect Point.from_half_plane(x, each(0.0, -1.0)) fails :outside_model
 }
 
@@ -77,6 +78,10 @@ test "a number that isn't finite is refused" {
   expect Point.from_klein(x, y) fails :not_finite
   expect Point.from_half_plane(x, y) fails :not_finite
   expect Point.from_hyperboloid(x, y) fails :not_finite
+}
+
+test "a refusal says what was wrong" {
+  expect "{Refusal.too_near_rim}" == "that's too near the rim to represent reliably"
 }
 
 test "points coincide only if rounding could be what separates them" {

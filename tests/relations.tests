@@ -57,6 +57,7 @@ test "the class, angle and distance agree with the product of the lines' normals
       expect first.relation_to(second) == :diverging
       expect (first.distance_to_line(second).cosh() / product.abs()).is_near(1.0, 1e-8)
       expect first.intersection(second) is none
+      expect first.crossing_angle(second) is none and first.shared_end(second) is none
     }
   }
 }
