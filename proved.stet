@@ -8,6 +8,12 @@ pub proof fn relation_ignores_direction(a: Line, b: Line) {
   claim a.reversed().relation_to(b) == a.relation_to(b)
 }
 
+pub proof fn line_ignores_order(a: Point, b: Point) {
+  require a != b
+
+  claim if Line.through(a, b) returns line { identical(Line.through(b, a), line.reversed()) }
+}
+
 // A line goes through the center if its ends are opposite. This leaves room for their rounding.
 pub proof fn diameter_is_straight(line: Line) {
   require line.start.to_disk().x.abs() <= 1.01, line.start.to_disk().y.abs() <= 1.01

@@ -58,7 +58,18 @@ pub fn Line.between(start: IdealPoint, end: IdealPoint) -> Line fails Refusal {
 
 // Returns the line that runs through one point and then another.
 pub fn Line.through(from: Point, to: Point) -> Line fails Refusal {
-  frame = Motion.placement(from, facing: to)
+  // Extending a line magnifies its rounding, so both orders have to do the same arithmetic.
+  if is_inner(from, to) { line_outward(from, to) } else { line_outward(to, from).reversed() }
+}
+
+// Whether a point is nearer to the center than another. Their coordinates settle a tie.
+fn is_inner(point: Point, other: Point) -> Bool {
+  if point.t != other.t { return point.t < other.t }
+  if point.x != other.x { point.x < other.x } else { point.y < other.y }
+}
+
+fn line_outward(inner: Point, outer: Point) -> Line {
+  frame = Motion.placement(inner, facing: outer)
   Line.between(ray_end(frame, vec3(-1.0, 0.0, 1.0)), ray_end(frame, vec3(1.0, 0.0, 1.0)))
 }
 

@@ -24,6 +24,20 @@ test "a line runs from its first point to its second" {
   expect line.reversed().signed_distance_to(Point.polar(3.0, 1.0 + pi / 2.0)).is_near(-3.0, 1e-14)
 }
 
+// This is divided by e with each unit that a point travels toward the ideal point.
+fn remoteness(point: Point, end: IdealPoint) -> F64 {
+  (end.to_disk() - point.to_disk()).length_squared() * (1.0 + point.to_hyperboloid().z)
+}
+
+test "a line runs from its first point to its second, wherever they are" (seed: u32) {
+  var rng = random.new(seed)
+  for _ in 0..rounds {
+    (a, b) = any_distinct_pair(edit rng)
+    end = Line.through(a, b).end
+    expect remoteness(b, end) < remoteness(a, end)
+  }
+}
+
 test "a line toward an ideal point passes through its point and ends there" (seed: u32) {
   var rng = random.new(seed)
   for _ in 0..rounds {

@@ -92,6 +92,21 @@ test "lines with a point in common never diverge, and a crossing is on both" (se
   }
 }
 
+test "two far points on one side give the same line in either order" {
+  (a, b) = (Point.polar(9.0, 1.0), Point.polar(10.0, each(1.0, 1.0 + 1e-8)))
+  expect Line.through(a, b).relation_to(Line.through(b, a)) == :equal
+}
+
+test "any two points give the same line in either order, running the other way" (seed: u32) {
+  var rng = random.new(seed)
+  for _ in 0..rounds {
+    (a, b) = any_distinct_pair(edit rng)
+    (there, back) = (Line.through(a, b), Line.through(b, a))
+    expect there.relation_to(back) == :equal
+    expect there.start == back.end and there.end == back.start
+  }
+}
+
 test "a line made from other points on it is equal to it" (seed: u32) {
   var rng = random.new(seed)
   for _ in 0..rounds {
