@@ -16,6 +16,7 @@
 - Klein coordinates are refused beyond 10 from the center, where they're as crowded as the disk's are at 20. Any point can be converted to them.
 - The half-plane has the center at (0, 1), and the top of the disk at infinity.
 - Points that coincide give no line, bisector, placement or angle, and are refused as `same_point`.
+- A line that's made from points goes exactly through the center if rounding in those points could be all that makes it miss. That includes bisectors and perpendiculars.
 - A line is refused if none of it is within the limit. A circle needs only its center within it, and a radius from 0 to 40.
 - A step or a combination of motions is refused if it moves the center more than 40, since no point would stay in range.
 - A combined motion is accurate for the points that would have stayed in range between its parts. For others it still preserves distance, but may not put them where exact arithmetic would.

@@ -5,6 +5,11 @@ part of hyperbolic
 // A line that's narrower than this in the disk has no point in range.
 const min_width = 2.0 / max_height
 
+// Rounding can shift a point by this much, times its height. Extending a line from far points back
+// to the center multiplies that by their height again, enough to bend a diameter into an arc. So a
+// line is made to pass through the center if its points are this close to ones whose line does.
+const point_noise = 1e-15
+
 // A point at infinity. It's a place on the rim of the disk, or a ray of the hyperboloid's cone.
 pub type IdealPoint { direction: Vec2<F64> }
 
@@ -37,6 +42,8 @@ pub fn IdealPoint.moved(self, motion: Motion) -> IdealPoint fails Refusal {
 
 fn IdealPoint.ray(self) -> Vec3<F64> { Vec3.of(@direction, 1.0) }
 
+fn IdealPoint.opposite(self) -> IdealPoint { IdealPoint { direction: -@direction } }
+
 // Returns the ideal point that a motion takes a ray of the cone to.
 fn ray_end(motion: Motion, ray: Vec3<F64>) -> IdealPoint {
   IdealPoint { direction: direction_of(motion.carry(ray, norm: 0.0).xy()) }
@@ -64,30 +71,55 @@ pub fn Line.through(from: Point, to: Point) -> Line fails Refusal {
 
 // Whether a point is nearer to the center than another. Their coordinates settle a tie.
 fn is_inner(point: Point, other: Point) -> Bool {
-  if point.t != other.t { return point.t < other.t }
+  (own, others) = (point.place().length_squared(), other.place().length_squared())
+  if own != others { return own < others }
   if point.x != other.x { point.x < other.x } else { point.y < other.y }
 }
 
 fn line_outward(inner: Point, outer: Point) -> Line {
   frame = Motion.placement(inner, facing: outer)
+  if in_line_with_center(inner.place(), outer.place()) { return diameter(outer.place()) }
   Line.between(ray_end(frame, vec3(-1.0, 0.0, 1.0)), ray_end(frame, vec3(1.0, 0.0, 1.0)))
 }
 
 // Returns the line that runs through a point and ends at an ideal point.
 pub fn Line.toward(from: Point, end: IdealPoint) -> Line fails Refusal {
+  if in_line_with_center(from.place(), end.direction) { return Line.between(end.opposite(), end) }
   frame = outward_frame(from)
   ahead = ray_end(frame.inverse(), end.ray())
-  Line.between(ray_end(frame, Vec3.of(-ahead.direction, 1.0)), end)
+  Line.between(ray_end(frame, ahead.opposite().ray()), end)
 }
 
 // Returns the line of points that are equally far from two others. The first is on its left.
 pub fn Line.bisector(left: Point, right: Point) -> Line fails Refusal {
-  crossing_line(Motion.placement(left, facing: right), (left.distance_to(right) / 2.0).sinh())
+  frame = Motion.placement(left, facing: right)
+  if equally_far_out(left, right) {
+    return diameter(-rightward_of(direction_of(left.place()), direction_of(right.place())))
+  }
+
+  crossing_line(frame, (left.distance_to(right) / 2.0).sinh())
 }
 
 // Returns the line through a point that crosses this one at a right angle, from right to left.
 pub fn Line.perpendicular_through(self, point: Point) -> Line fails Refusal {
-  crossing_line(@frame(), @sinh_along(point.to_hyperboloid()))
+  frame = @frame()
+  if in_line_with_center(point.place(), frame.last_turn) { return diameter(-frame.last_turn) }
+  crossing_line(frame, @sinh_along(point.to_hyperboloid()))
+}
+
+fn in_line_with_center(a: Vec2<F64>, b: Vec2<F64>) -> Bool {
+  a.cross(b).abs() <= point_noise * a.dot(b).abs()
+}
+
+fn equally_far_out(a: Point, b: Point) -> Bool {
+  (sinh_a, sinh_b) = (a.place().length(), b.place().length())
+  (sinh_a - sinh_b).abs() <= point_noise * sinh_a * a.t
+}
+
+// Returns the line that runs through the center and toward a place.
+fn diameter(ahead: Vec2<F64>) -> Line {
+  end = IdealPoint { direction: direction_of(ahead) }
+  Line.between(end.opposite(), end)
 }
 
 // Returns the line that crosses a frame's x axis at a right angle, at the distance with this sinh.
@@ -138,16 +170,25 @@ fn Line.local(self, point: Vec3<F64>) -> Vec3<F64> { @frame().inverse().carry(po
 
 // Returns the motion that takes the x axis to this line, and the center to its nearest point on it.
 fn Line.frame(self) -> Motion {
-  (start, end) = (@start.direction, @end.direction)
-  (middle, half_chord) = ((start + end) / 2.0, (end - start) / 2.0)
-
-  // These are of half the angle from the start counterclockwise to the end.
-  sin = half_chord.length()
-  cos = middle.length().copysign(start.cross(end))
-
-  // Both terms point to the line's right. The first is accurate for a line near the rim, and the
-  // second for one near the center.
-  rightward = direction_of(middle * cos + vec2(half_chord.y, -half_chord.x) * sin)
+  (sin, cos) = half_span(@start.direction, @end.direction)
   stretch = if cos >= 0.0 { (1.0 + cos) / sin } else { sin / (1.0 - cos) }
+  rightward = rightward_of(@start.direction, @end.direction)
   Motion { first_turn: vec2(0.0, 1.0), stretch, last_turn: rightward }
+}
+
+// Returns the sine and cosine of half the angle from one place on the rim counterclockwise to
+// another.
+fn half_span(start: Vec2<F64>, end: Vec2<F64>) -> (F64, F64) {
+  (((end - start) / 2.0).length(), ((start + end) / 2.0).length().copysign(start.cross(end)))
+}
+
+// Returns the direction that's square to the way from one place on the rim to another, on its
+// right.
+fn rightward_of(start: Vec2<F64>, end: Vec2<F64>) -> Vec2<F64> {
+  (middle, half_chord) = ((start + end) / 2.0, (end - start) / 2.0)
+  (sin, cos) = half_span(start, end)
+
+  // Both terms point that way. The first is accurate for places that are close together, and the
+  // second for ones that are opposite.
+  direction_of(middle * cos + vec2(half_chord.y, -half_chord.x) * sin)
 }

@@ -107,8 +107,7 @@ fn Motion.within(self, frame: Motion) -> Motion {
 // Returns the motion that takes the center to a point, with the x axis leading away from the
 // center.
 fn outward_frame(point: Point) -> Motion {
-  place = vec2(point.x, point.y)
-  Motion { stretch: point.t + place.length(), last_turn: direction_of(place) }
+  Motion { stretch: point.t + point.place().length(), last_turn: direction_of(point.place()) }
 }
 
 fn turned(place: Vec2<F64>, turn: Vec2<F64>) -> Vec2<F64> {

@@ -30,6 +30,8 @@ fn lift(place: Vec2<F64>) -> Point {
   Point { x: place.x, y: place.y, t }
 }
 
+fn Point.place(self) -> Vec2<F64> { vec2(@x, @y) }
+
 fn unit_at(angle: F64) -> Vec2<F64> {
   check_finite(angle)
   vec2(angle.cos_full_range(), angle.sin_full_range())

@@ -2,7 +2,8 @@ import hyperbolic { Arc, Circle, IdealPoint, Line, Motion, Point, Segment, Strok
 import math { pi }
 import random
 import ./samples {
-  any_angle, any_distinct_pair, any_length, any_pair, any_point, between, rounds, x_axis,
+  any_angle, any_distinct_pair, any_length, any_pair, any_point, between, rounds, tolerance_of,
+  true_distance, x_axis,
 }
 import vectors { Vec2, vec2 }
 
@@ -71,6 +72,65 @@ test "lines and segments through the center are straight" (seed: u32) {
     away = Motion.step(length, any_angle(edit rng))
     expect x_axis().moved(away).moved(away.inverse()).to_disk() is :straight(_, _)
   }
+}
+
+test "two far points that are exactly in line with the center give a straight line" {
+  (x, y) = each((1e6, 3e6), (1e7, 5e7))
+  (inner, outer) = (Point.from_hyperboloid(x, y), Point.from_hyperboloid(2.0 * x, 2.0 * y))
+  expect Line.through(inner, outer).to_disk() is :straight(from, to)
+    and (to - vec2(x, y).normalize_or_zero()).length() < 1e-15
+    and from == -to
+}
+
+test "a line through the center is straight, though it's made from one side" (seed: u32) {
+  var rng = random.new(seed)
+  for _ in 0..rounds {
+    (angle, turn) = (any_angle(edit rng), Motion.rotation(any_angle(edit rng)))
+    a = Point.polar(any_length(edit rng, 19.999), angle)
+    b = Point.polar(any_length(edit rng, 19.999), angle)
+    expect Line.toward(a, IdealPoint.at(angle)).to_disk() is :straight(_, _)
+    if true_distance(a, b) <= 2.0 * tolerance_of([a, b]) { continue }
+    expect Line.through(a, b).to_disk() is :straight(_, _)
+    expect Line.through(a.moved(turn), b.moved(turn)).to_disk() is :straight(_, _)
+  }
+}
+
+test "the bisector of two points that are equally far from the center is straight" (seed: u32) {
+  var rng = random.new(seed)
+  for _ in 0..rounds {
+    (radius, angle) = (any_length(edit rng, 19.999), any_angle(edit rng))
+    spread = (if rng.chance(0.5) { pi } else { -pi }) * 10.0.pow(-any_length(edit rng, 10.0))
+    (a, b) = (Point.polar(radius, angle), Point.polar(radius, angle + spread))
+    margin = tolerance_of([a, b])
+    if true_distance(a, b) <= 2.0 * margin { continue }
+    line = Line.bisector(a, b)
+    expect line.to_disk() is :straight(_, _)
+    expect line.signed_distance_to(a).is_near(true_distance(a, b) / 2.0, margin)
+    expect line.signed_distance_to(b).is_near(-true_distance(a, b) / 2.0, margin)
+  }
+}
+
+test "a perpendicular that runs through the center is straight" (seed: u32) {
+  var rng = random.new(seed)
+  for _ in 0..rounds {
+    (angle, half_span) = (any_angle(edit rng), 3.0 * 10.0.pow(-any_length(edit rng, 8.5)))
+    line = Line.between(IdealPoint.at(angle - half_span), IdealPoint.at(angle + half_span))
+    point = Point.polar(any_length(edit rng, 19.999), angle)
+    expect line.perpendicular_through(point).to_disk() is :straight(_, to)
+      and (to + vec2(angle.cos(), angle.sin())).length() < 1e-14
+    expect line.perpendicular_through(Point.center()).to_disk() is :straight(_, _)
+  }
+}
+
+test "a line that misses the center by more than its points' rounding is an arc" {
+  (radius, angle) = (each(12.0, 15.0, 18.0), each(0.0, 1.0))
+  (inner, outer) = (Point.polar(radius, angle), Point.polar(radius + 1.0, angle + 1e-13))
+  expect Line.through(inner, outer).to_disk() is :arc(_)
+  expect Line.toward(inner, IdealPoint.at(angle + 1e-13)).to_disk() is :arc(_)
+  beside = Point.polar(radius + 1e-4, angle + 1.0 / radius.sinh())
+  expect Line.bisector(inner, beside).to_disk() is :arc(_)
+  across = Line.toward(Point.center(), IdealPoint.at(angle)).perpendicular_through(inner)
+  expect across.perpendicular_through(outer).to_disk() is :arc(_)
 }
 
 test "a line is an arc once it misses the center by more than the tolerance" {
