@@ -17,6 +17,7 @@
 - The half-plane has the center at (0, 1), and the top of the disk at infinity.
 - Points that coincide give no line, bisector, placement or angle, and are refused as `same_point`.
 - A line that's made from points goes exactly through the center if rounding in those points could be all that makes it miss. That includes bisectors and perpendiculars.
+- Otherwise a line through two points, or toward an ideal point, is made vertical in the half-plane on the same terms. Very near the rim, points can fit both, and then the center comes first.
 - A line is refused if none of it is within the limit. A circle needs only its center within it, and a radius from 0 to 40.
 - A step or a combination of motions is refused if it moves the center more than 40, since no point would stay in range.
 - A combined motion is accurate for the points that would have stayed in range between its parts. For others it still preserves distance, but may not put them where exact arithmetic would.

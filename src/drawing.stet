@@ -34,7 +34,6 @@ pub fn Circle.to_disk(self) -> EuclideanCircle {
 }
 
 pub fn Line.to_half_plane(self) -> HalfPlaneLine {
-  top = IdealPoint { direction: vec2(0.0, 1.0) }
   if rim_gap(@end, top) <= margin_for(@width()) { return :vertical(half_plane_x(@start)) }
   if rim_gap(@start, top) <= margin_for(@width()) { return :vertical(half_plane_x(@end)) }
   (from, to) = (half_plane_x(@start), half_plane_x(@end))
@@ -55,7 +54,11 @@ pub fn Circle.to_half_plane(self) -> EuclideanCircle {
 // Returns the ideal point at an x on the half-plane's axis.
 pub fn IdealPoint.from_half_plane(x: F64) -> IdealPoint fails Refusal {
   check_finite(x)
-  IdealPoint.at(2.0 * x.atan() - tau / 4.0)
+
+  // Going by way of an angle would round too much. The scale keeps the squares from overflowing.
+  scale = max(x.abs(), 1.0)
+  (across, up) = (x / scale, 1.0 / scale)
+  IdealPoint { direction: direction_of(vec2(2.0 * across * up, (across - up) * (across + up))) }
 }
 
 // Returns the point's x on the half-plane's axis, or none for the one at infinity.

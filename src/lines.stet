@@ -8,12 +8,16 @@ const min_width = 2.0 / max_height
 // Rounding can shift a point by this much, times its height. Extending a line from far points back
 // to the center multiplies that by their height again, enough to bend a diameter into an arc. So a
 // line is made to pass through the center if its points are this close to ones whose line does.
+// Failing that, it's made vertical in the half-plane on the same terms.
 const point_noise = 1e-15
 
 // A point at infinity. It's a place on the rim of the disk, or a ray of the hyperboloid's cone.
 pub type IdealPoint { direction: Vec2<F64> }
 
 IdealPoint is Equal
+
+// The top of the disk, where the half-plane's vertical lines end.
+const top = IdealPoint { direction: vec2(0.0, 1.0) }
 
 // A whole line, which runs from its start to its end. It's where the plane through their two rays
 // cuts the hyperboloid.
@@ -79,12 +83,21 @@ fn is_inner(point: Point, other: Point) -> Bool {
 fn line_outward(inner: Point, outer: Point) -> Line {
   frame = Motion.placement(inner, facing: outer)
   if in_line_with_center(inner.place(), outer.place()) { return diameter(outer.place()) }
+
+  // The lower point in the half-plane is the one whose x is known better.
+  if inner.depth() > outer.depth() {
+    if is_above(outer, inner.x / inner.depth()) { return Line.toward(inner, top) }
+  } else if is_above(inner, outer.x / outer.depth()) {
+    return Line.toward(outer, top).reversed()
+  }
+
   Line.between(ray_end(frame, vec3(-1.0, 0.0, 1.0)), ray_end(frame, vec3(1.0, 0.0, 1.0)))
 }
 
 // Returns the line that runs through a point and ends at an ideal point.
 pub fn Line.toward(from: Point, end: IdealPoint) -> Line fails Refusal {
   if in_line_with_center(from.place(), end.direction) { return Line.between(end.opposite(), end) }
+  if is_above(from, half_plane_x(end)) { return Line.between(top, end) }
   frame = outward_frame(from)
   ahead = ray_end(frame.inverse(), end.ray())
   Line.between(ray_end(frame, ahead.opposite().ray()), end)
@@ -109,6 +122,12 @@ pub fn Line.perpendicular_through(self, point: Point) -> Line fails Refusal {
 
 fn in_line_with_center(a: Vec2<F64>, b: Vec2<F64>) -> Bool {
   a.cross(b).abs() <= point_noise * a.dot(b).abs()
+}
+
+// Whether a point is on the half-plane's vertical line at an x. The left side is the sinh of its
+// distance from that line.
+fn is_above(point: Point, x: F64) -> Bool {
+  (point.x - x * point.depth()).abs() <= point_noise * point.t
 }
 
 fn equally_far_out(a: Point, b: Point) -> Bool {

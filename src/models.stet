@@ -49,10 +49,12 @@ pub fn Point.from_half_plane(x: F64, y: F64) -> Point fails Refusal {
   lift(vec2(slope, (slope * x + y - 1.0 / y) / 2.0))
 }
 
-pub fn Point.to_half_plane(self) -> Vec2<F64> {
-  // Both branches are t - y. The first avoids subtracting two nearly equal numbers.
-  depth = if @y > 0.0 { (1.0 + @x * @x) / (@t + @y) } else { @t - @y }
-  vec2(@x, 1.0) / depth
+pub fn Point.to_half_plane(self) -> Vec2<F64> { vec2(@x, 1.0) / @depth() }
+
+// Returns the reciprocal of the point's y in the half-plane. Both branches are t - y, and the first
+// avoids subtracting two nearly equal numbers.
+fn Point.depth(self) -> F64 {
+  if @y > 0.0 { (1.0 + @x * @x) / (@t + @y) } else { @t - @y }
 }
 
 fn finite_place(x: F64, y: F64) -> Vec2<F64> {

@@ -2,8 +2,8 @@ import hyperbolic { Arc, Circle, IdealPoint, Line, Motion, Point, Segment, Strok
 import math { pi }
 import random
 import ./samples {
-  any_angle, any_distinct_pair, any_length, any_pair, any_point, between, rounds, tolerance_of,
-  true_distance, x_axis,
+  angle_at_center, any_angle, any_column, any_distinct_pair, any_length, any_pair, any_point,
+  between, rounds, tolerance_of, true_distance, x_axis,
 }
 import vectors { Vec2, vec2 }
 
@@ -180,10 +180,56 @@ test "a line that ends at the top of the disk is vertical in the half-plane" {
   expect IdealPoint.at(pi / 2.0).to_half_plane() is none
 }
 
+test "lines up the half-plane from just above its axis are vertical, and don't cross" {
+  left = Line.through(Point.from_half_plane(3.0, 0.0001), Point.from_half_plane(3.0, 0.0002))
+  right = Line.through(Point.from_half_plane(5.0, 0.0001), Point.from_half_plane(5.0, 0.0002))
+  expect left.to_half_plane() is :vertical(x) and x.is_near(3.0, 1e-14)
+  expect left.relation_to(right) == :meeting_at_infinity and left.intersection(right) is none
+}
+
+test "points with the same x in the half-plane give a vertical line" (seed: u32) {
+  var rng = random.new(seed)
+  for _ in 0..rounds {
+    (x, low, high) = any_column(edit rng)
+    (from, to) = (Point.from_half_plane(x, low), Point.from_half_plane(x, high))
+    expect Segment { from, to }.to_half_plane() is :straight(_, _)
+    foot = IdealPoint.from_half_plane(x)
+    (up, down) = (Line.through(from, to), Line.toward(from, foot))
+    expect up.distance_to(from) <= from.tolerance() and up.distance_to(to) <= to.tolerance()
+    expect down.distance_to(from) <= from.tolerance() and down.end == foot
+
+    for (line, other) in [(up, to.to_hyperboloid().xy()), (down.reversed(), foot.to_disk())] {
+      if line.start.to_disk() == -line.end.to_disk() {
+        // A line through the center comes first, but only if the points fit that too.
+        expect angle_at_center(from.to_hyperboloid().xy(), other).sin().abs() < 1.5e-15
+      } else {
+        expect line.to_half_plane() is :vertical(found) and found.is_near(x, from.tolerance() * low)
+        expect line.end.to_half_plane() is none
+      }
+    }
+  }
+}
+
+test "a line down to the ideal point that's below its point is vertical" {
+  x = -2.811884449579808
+  line = Line.toward(Point.from_half_plane(x, 3.190980891038777e-6), IdealPoint.from_half_plane(x))
+  expect line.to_half_plane() is :vertical(found) and found.is_near(x, 1e-15)
+}
+
+test "points whose x differs by more than rounding give a semicircle" {
+  (from, to) = (Point.from_half_plane(3.0, 0.0001), Point.from_half_plane(3.0 + 1e-12, 0.0002))
+  expect Line.through(from, to).to_half_plane() is :semicircle(arc)
+    and arc.radius.is_near(15_000.0, 150.0)
+  expect Line.toward(to, IdealPoint.from_half_plane(3.0)).to_half_plane() is :semicircle(arc)
+    and arc.radius.is_near(20_000.0, 200.0)
+}
+
 test "an ideal point comes back from the half-plane" {
   x = each(0.0, 1.0, -0.3, 250.0)
   expect IdealPoint.from_half_plane(x).to_half_plane() is some(back) and back.is_near(x, 1e-10)
   expect IdealPoint.from_half_plane(1.0).angle() == 0.0
+  expect IdealPoint.from_half_plane(each(1e15, -1e308)).to_half_plane() is none
+  expect IdealPoint.from_half_plane(F64.infinity()) fails :not_finite
 }
 
 test "an SVG path moves once, and then follows each stroke" {

@@ -3,6 +3,7 @@
 import hyperbolic { IdealPoint, Line, Motion, Point }
 import math { pi }
 import random { Rng }
+import vectors { Vec2 }
 
 // How many cases a test draws from each seed.
 pub const rounds = 100
@@ -66,13 +67,27 @@ pub fn any_distinct_pair(edit rng: Rng, radius: F64 = 19.999) -> (Point, Point) 
   }
 }
 
-// The law of haversines, with the angle at the center taken from an exact cross product. It's good
-// to about 1e-14 anywhere in range.
+// Returns an x in the half-plane, and two heights above it that are in range and aren't too close.
+pub fn any_column(edit rng: Rng) -> (F64, F64, F64) {
+  x = (if rng.chance(0.5) { 1.0 } else { -1.0 }) * any_length(edit rng, 19.99).sinh()
+  least_height = 1.0.hypot(x)
+  reach = (19.999.cosh() / least_height).acosh()
+  low = any_length(edit rng, 2.0 * reach - 0.1) - reach
+  high = low + 0.1 + any_length(edit rng, reach - low - 0.1)
+  (x, least_height * low.exp(), least_height * high.exp())
+}
+
+// This goes by an exact cross product, so a tiny angle keeps its digits.
+pub fn angle_at_center(a: Vec2<F64>, b: Vec2<F64>) -> F64 {
+  math.exact_dot([a.x, -a.y], [b.y, b.x]).atan2(a.x * b.x + a.y * b.y)
+}
+
+// The law of haversines. It's good to about 1e-14 anywhere in range.
 pub fn true_distance(first: Point, second: Point) -> F64 {
   a = first.to_hyperboloid()
   b = second.to_hyperboloid()
   (sinh_a, sinh_b) = (a.x.hypot(a.y), b.x.hypot(b.y))
-  angle = math.exact_dot([a.x, -a.y], [b.y, b.x]).atan2(a.x * b.x + a.y * b.y)
+  angle = angle_at_center(a.xy(), b.xy())
   outward = ((sinh_a.asinh() - sinh_b.asinh()) / 2.0).sinh()
   sideways = (sinh_a * sinh_b).sqrt() * (angle / 2.0).sin()
   2.0 * outward.hypot(sideways).asinh()
