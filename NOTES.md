@@ -25,4 +25,5 @@
 - If any intersection is too near the rim, the whole call is refused. Shapes that touch to within rounding meet at one point, and asking where a circle meets itself is refused.
 - A polygon with fewer than three vertices has an area of 0. If its sides cross, each region counts by how often the boundary winds around it.
 - A line within 1e-6 of the center draws as straight, and so does any segment whose arc would turn by less than 2e-6 radians.
+- A line draws as vertical in the half-plane if it shares an end with the top of the disk, by the margin above. So a semicircle that's over a billion wide may draw as vertical, which is off by up to 2e-9 y² at a height y.
 - A view refuses a move that would leave its anchor more than 20 from the screen's center. On a tie between anchors, it keeps the one that it has.

@@ -174,6 +174,64 @@ test "strokes in the half-plane pass through their points" (seed: u32) {
   }
 }
 
+// Whether an arc passes through a point's place in the half-plane, to within a hyperbolic distance
+// and the rounding of its own center and radius.
+fn passes(arc: Arc, point: Point, margin: F64) -> Bool {
+  place = point.to_half_plane()
+  rounding = 2e-15 * (arc.radius + arc.center.length())
+  (place - arc.center).length().is_near(arc.radius, margin * place.y + rounding)
+}
+
+test "a segment in the half-plane follows its points, out to the limit" (seed: u32) {
+  var rng = random.new(seed)
+  for _ in 0..rounds {
+    (a, b) = any_pair(edit rng)
+    (point, margin) = (a.toward(b, rng.float()), tolerance_of([a, b]))
+    (start, end, via) = (a.to_half_plane(), b.to_half_plane(), point.to_half_plane())
+    match Segment { from: a, to: b }.to_half_plane() {
+      :straight(from, to) => {
+        expect from == start and to == end
+        way = (to - from).normalize_or_zero()
+        expect (via - from).cross(way).abs() <= (1e-6 + margin) * via.y + 1e-15 * from.length()
+      }
+      :arc(arc) => {
+        expect arc.from == start and arc.to == end
+        expect [a, point, b].all(on => passes(arc, on, margin))
+        expect (pen_at(:arc(arc), 1.0) - end).length() <= 4e-15 * (arc.radius + arc.center.length())
+        expect pen_at(:arc(arc), 0.5).y > 0.0
+      }
+    }
+  }
+}
+
+test "a line in the half-plane follows its points, out to the limit" (seed: u32) {
+  var rng = random.new(seed)
+  for _ in 0..rounds {
+    (a, b) = any_distinct_pair(edit rng)
+    (line, margin) = (Line.through(a, b), tolerance_of([a, b]))
+    match line.to_half_plane() {
+      :vertical(x) => for place in [a.to_half_plane(), b.to_half_plane()] {
+        // It may stand for a semicircle that's a billion wide.
+        expect x.is_near(place.x, (margin + 2e-9 * place.y) * place.y)
+      }
+      :semicircle(arc) => {
+        expect [a, a.midpoint(b), b].all(on => passes(arc, on, margin))
+        expect arc.from.x == line.start.to_half_plane() and arc.to.x == line.end.to_half_plane()
+        expect arc.center.y == 0.0 and pen_at(:arc(arc), 0.5).y > 0.0
+      }
+    }
+  }
+}
+
+test "a semicircle is drawn as vertical only if it's a billion wide" {
+  foot = IdealPoint.from_half_plane(0.0)
+  (narrower, wider) = (IdealPoint.from_half_plane(0.99e9), IdealPoint.from_half_plane(1.01e9))
+  expect Line.between(foot, narrower).to_half_plane() is :semicircle(_)
+  expect Line.between(narrower, foot).to_half_plane() is :semicircle(_)
+  expect Line.between(foot, wider).to_half_plane() == :vertical(0.0)
+  expect Line.between(wider, foot).to_half_plane() == :vertical(0.0)
+}
+
 test "a line that ends at the top of the disk is vertical in the half-plane" {
   line = Line.through(Point.from_half_plane(3.0, 1.0), Point.from_half_plane(3.0, 2.0))
   expect each(line, line.reversed()).to_half_plane() is :vertical(x) and x.is_near(3.0, 1e-13)
