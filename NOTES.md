@@ -3,6 +3,7 @@
 ## Open questions about the spec
 - **How near the rim is too near?** The spec gives no number. A point is refused if it's more than 20 from the center, which is within about 4e-9 of the disk's rim. That's as far as 64-bit floats can place a point to within 1e-6, which is taken as the spec's "tolerance".
 - **When do two rounded lines share an end?** The spec gives no margin. Two ends count as one if they're within a billionth of the smaller line's width in the disk, or too close for rounding to tell apart. So lines that cross at less than about 1e-4 radians (3e-3 at the limit), or pass that close, may be classed as meeting at infinity. A motion magnifies part of the rim, so a pair whose ends are close but not identical can change its class when it's moved.
+- **Should a line be refused when rounding decides its far end?** Two close points far from the center fix a line near themselves, but not where it ends on the other side, so its class and its picture there can be wrong. The spec only refuses points, and a board's far edges are such lines, so they're accepted. README.md gives the bound.
 
 ## Rules that must always hold
 1. Moving two points by the same motion doesn't change the distance between them by more than the tolerance, however many motions it was combined from.

@@ -54,6 +54,24 @@ The picture around the anchor then stays accurate however far you go. But paths 
 
 demo/main.stet walks 10,000 strides over a board of pentagons this way, and prints an SVG of where it ends up. Build it with `stet build demo/main.stet -o tmp/demo`, and run `tmp/demo > tmp/board.svg`.
 
+## How far to trust a line
+A line is always within the tolerance of the two points that it was made from, and of the way between them. Beyond them their rounding is magnified, and its class and its picture both go by its ends. For points that are `r` and `s` from the center and `d` apart, an end can be off in the disk by
+
+    1e-15 + 4e-15 · w² · cosh(r) · cosh(s) / sinh(d)
+
+where `w` is the distance between the ends, which is at most 2. Two ends count as one if they're within `1e-9 · w + 1e-14`. The worst case is a line that heads straight out, made from two points on the same side of the center. If those are a unit apart:
+
+| Both points are within | What to trust |
+|-|-|
+| 6 of the center | Its class, and its picture |
+| 9 | Its picture in the disk, to 1e-6. A line that should be equal to it, or share an end, may be given another class |
+| 20 | Only the part near the points. From about 16, the far end could be anywhere |
+
+Nothing is refused for this, so recenter first, make the line from points that are farther apart, or keep its ends and use `Line.between`. Three cases don't suffer from it:
+- Two points give exactly the same line in either order.
+- Points that are in line with the center, to within rounding, give a line that goes exactly through it.
+- Otherwise, points with the same x in the half-plane give a vertical line. Far out, such points may be in line with the center too.
+
 ## What's proved
 - Every `Point` has finite coordinates and is within the limit. `from_disk` accepts all coordinates more than 4.2e-9 inside the rim, and none within 4e-9 of it. `to_disk` always lands inside the rim.
 - Two lines get exactly one class, which is the same whichever is given first, and whichever way each runs. They have a crossing angle exactly when they're classed as crossing, and a shared end exactly when they're classed as meeting at infinity. `intersection` returns none exactly when they aren't classed as crossing.

@@ -67,6 +67,23 @@ pub fn any_distinct_pair(edit rng: Rng, radius: F64 = 19.999) -> (Point, Point) 
   }
 }
 
+// Returns a line of any width, from one that barely comes in range to a diameter.
+pub fn any_line(edit rng: Rng) -> Line {
+  (angle, half_span) = (any_angle(edit rng), (1.0 / any_length(edit rng, 19.0).cosh()).asin())
+  line = Line.between(IdealPoint.at(angle - half_span), IdealPoint.at(angle + half_span))
+  if rng.chance(0.5) { line } else { line.reversed() }
+}
+
+pub fn width_of(line: Line) -> F64 { (line.end.to_disk() - line.start.to_disk()).length() }
+
+// Returns a point of a line, as a sum of the rays to its ends.
+pub fn any_point_on(edit rng: Rng, line: Line) -> Point {
+  reach = (19.999.cosh() * width_of(line) / 2.0).acosh()
+  along = (if rng.chance(0.5) { 1.0 } else { -1.0 }) * any_length(edit rng, reach)
+  place = (line.end.to_disk() * along.exp() + line.start.to_disk() / along.exp()) / width_of(line)
+  Point.from_hyperboloid(place.x, place.y)
+}
+
 // Returns an x in the half-plane, and two heights above it that are in range and aren't too close.
 pub fn any_column(edit rng: Rng) -> (F64, F64, F64) {
   x = (if rng.chance(0.5) { 1.0 } else { -1.0 }) * any_length(edit rng, 19.99).sinh()
