@@ -3,7 +3,7 @@
 part of hyperbolic
 
 // No two points are farther apart than this, so a longer motion would leave none in range.
-const max_distance = 2.0 * max_radius + tolerance
+const max_distance = 2.0 * (max_radius + tolerance)
 
 const x_axis: Vec2<F64> = vec2(1.0, 0.0)
 

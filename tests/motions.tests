@@ -1,4 +1,4 @@
-import hyperbolic { Motion, Point }
+import hyperbolic { Circle, Motion, Point }
 import math { pi }
 import random
 import ./samples {
@@ -124,6 +124,16 @@ test "a move that ends too near the rim is refused" {
   expect Point.polar(-20.0, 0.0).moved(Motion.step(40.0)) succeeds
   expect Motion.step(each(40.1, -1e300)) fails :too_near_rim
   expect Motion.step(30.0).then(Motion.step(11.0)) fails :too_near_rim
+}
+
+test "the two farthest points that are accepted can be joined by a step or a circle" {
+  (left, right) =
+    (Point.from_hyperboloid(-242_582_800.0, 0.0), Point.from_hyperboloid(242_582_800.0, 0.0))
+  apart = left.distance_to(right)
+  expect Motion.step(apart) succeeds
+  expect Motion.translation(left, right).then(Motion.identity()) succeeds
+  expect Motion.rotation(pi, around: left).then(Motion.mirror()) succeeds
+  expect Circle(left, apart).contains(right)
 }
 
 test "a motion needs finite numbers" {
