@@ -19,6 +19,7 @@ part src/relations
 part src/circles
 part src/drawing
 part src/view
+part proofs/bounds
 
 // No point is farther than this from the center. Coordinates grow exponentially with the distance,
 // so beyond it their rounding errors would exceed the tolerance.

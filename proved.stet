@@ -1,6 +1,6 @@
 // Laws that compare several calls. This file is only here for its proofs.
 
-import ./hyperbolic { Line, Point, Segment }
+import ./hyperbolic { IdealPoint, Line, Point, Segment }
 
 pub proof fn relation_ignores_order(a: Line, b: Line) { claim a.relation_to(b) == b.relation_to(a) }
 
@@ -12,18 +12,31 @@ pub proof fn line_ignores_order(a: Point, b: Point) {
   require a != b
 
   claim if Line.through(a, b) returns line { identical(Line.through(b, a), line.reversed()) }
+
+  spec (p, q) = (a.to_hyperboloid().xy(), b.to_hyperboloid().xy())
+  prove p.length_squared() <= 1e18 and q.length_squared() <= 1e18
+  prove if p.x == q.x { p.x * p.x == q.x * q.x }
+  prove if p.y == q.y { p.y * p.y == q.y * q.y }
+  prove p.x != q.x or p.y != q.y
+}
+
+pub proof fn ideal_point_is_on_rim(point: IdealPoint) {
+  claim (point.to_disk().length_squared() - 1.0).abs() <= 3e-15
 }
 
 // A line goes through the center if its ends are opposite. This leaves room for their rounding.
 pub proof fn diameter_is_straight(line: Line) {
-  require line.start.to_disk().x.abs() <= 1.01, line.start.to_disk().y.abs() <= 1.01
-  require line.start.to_disk().length_squared() >= 0.99
   require (line.start.to_disk().x + line.end.to_disk().x).abs() <= 1e-7
   require (line.start.to_disk().y + line.end.to_disk().y).abs() <= 1e-7
 
   claim line.to_disk() is :straight(from, to)
     and identical(from, line.start.to_disk())
     and identical(to, line.end.to_disk())
+
+  spec (start, end) = (line.start.to_disk(), line.end.to_disk())
+  prove start.x.abs() <= 1.01 and start.y.abs() <= 1.01 and start.length_squared() >= 0.99
+  prove end.cross(start).abs() <= 3e-7
+  prove (end - start).length_squared() >= 3.0
 }
 
 pub proof fn radius_is_straight(point: Point) {

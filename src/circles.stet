@@ -26,8 +26,7 @@ pub fn Circle.contains(self, point: Point) -> Bool {
 // Returns the point of the circle whose radius sets out at an angle to the disk's x axis.
 pub fn Circle.point_at(self, angle: F64) -> Point fails Refusal {
   outward = outward_frame(@center)
-  first_turn = turned(unit_at(angle), flipped(outward.last_turn))
-  point_along(Motion { ..outward, first_turn }, @radius)
+  point_along(outward, @radius, turned(unit_at(angle), flipped(outward.last_turn)))
 }
 
 pub fn Circle.moved(self, motion: Motion) -> Circle fails Refusal {
@@ -74,7 +73,5 @@ pub fn Circle.intersections_with_circle(self, other: Circle) -> List<Point> fail
   sin = ((apart_slack / 2.0).sinh() * (own_slack / 2.0).sinh()).sqrt()
   half = direction_of(vec2(cos, sin))
   leftward = turned(half, half)
-  [flipped(leftward), leftward].map(turn => {
-    point_along(Motion { ..frame, first_turn: turned(frame.first_turn, turn) }, @radius)
-  })
+  [point_along(frame, @radius, flipped(leftward)), point_along(frame, @radius, leftward)]
 }

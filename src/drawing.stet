@@ -58,7 +58,7 @@ pub fn IdealPoint.from_half_plane(x: F64) -> IdealPoint fails Refusal {
   // Going by way of an angle would round too much. The scale keeps the squares from overflowing.
   scale = max(x.abs(), 1.0)
   (across, up) = (x / scale, 1.0 / scale)
-  IdealPoint { direction: direction_of(vec2(2.0 * across * up, (across - up) * (across + up))) }
+  ideal_beyond(vec2(2.0 * across * up, (across - up) * (across + up)))
 }
 
 // Returns the point's x on the half-plane's axis, or none for the one at infinity.

@@ -13,6 +13,7 @@ const point_noise = 1e-15
 
 // A point at infinity. It's a place on the rim of the disk, or a ray of the hyperboloid's cone.
 pub type IdealPoint { direction: Vec2<F64> }
+  claim is_unit(@direction)
 
 IdealPoint is Equal
 
@@ -48,9 +49,18 @@ fn IdealPoint.ray(self) -> Vec3<F64> { Vec3.of(@direction, 1.0) }
 
 fn IdealPoint.opposite(self) -> IdealPoint { IdealPoint { direction: -@direction } }
 
+// Returns the ideal point that's straight on from the center, past a place.
+fn ideal_beyond(place: Vec2<F64>) -> IdealPoint {
+  proved require is_within(place, 1e29)
+
+  IdealPoint { direction: direction_of(place) }
+}
+
 // Returns the ideal point that a motion takes a ray of the cone to.
 fn ray_end(motion: Motion, ray: Vec3<F64>) -> IdealPoint {
-  IdealPoint { direction: direction_of(motion.carry(ray, norm: 0.0).xy()) }
+  proved require is_in_cone(ray), ray.z <= 1.0 or motion.magnification() <= max_frame_stretch
+
+  ideal_beyond(motion.carry(ray, norm: 0.0).xy())
 }
 
 // Returns how far apart two ideal points are in the disk. Taking the lesser coordinates from the
@@ -107,10 +117,10 @@ pub fn Line.toward(from: Point, end: IdealPoint) -> Line fails Refusal {
 pub fn Line.bisector(left: Point, right: Point) -> Line fails Refusal {
   frame = Motion.placement(left, facing: right)
   if equally_far_out(left, right) {
-    return diameter(-rightward_of(direction_of(left.place()), direction_of(right.place())))
+    return diameter(-rightward_of(ideal_beyond(left.place()), ideal_beyond(right.place())))
   }
 
-  crossing_line(frame, (left.distance_to(right) / 2.0).sinh())
+  crossing_line(frame, left.sinh_halfway_to(right))
 }
 
 // Returns the line through a point that crosses this one at a right angle, from right to left.
@@ -137,12 +147,16 @@ fn equally_far_out(a: Point, b: Point) -> Bool {
 
 // Returns the line that runs through the center and toward a place.
 fn diameter(ahead: Vec2<F64>) -> Line {
-  end = IdealPoint { direction: direction_of(ahead) }
+  proved require is_within(ahead, 1e29)
+
+  end = ideal_beyond(ahead)
   Line.between(end.opposite(), end)
 }
 
 // Returns the line that crosses a frame's x axis at a right angle, at the distance with this sinh.
 fn crossing_line(frame: Motion, sinh: F64) -> Line {
+  proved require sinh.abs() <= 5e18, frame.magnification() <= max_frame_stretch
+
   cosh = (1.0 + sinh * sinh).sqrt()
   Line.between(ray_end(frame, vec3(sinh, -1.0, cosh)), ray_end(frame, vec3(sinh, 1.0, cosh)))
 }
@@ -180,6 +194,8 @@ fn Line.least_height(self) -> F64 { 2.0 / @width() }
 
 // Returns the sinh of how far along the line a point lies, from the origin of the line's frame.
 fn Line.sinh_along(self, point: Vec3<F64>) -> F64 {
+  claim if is_in_cone(point) and point.z <= max_height { result.abs() <= 5e18 }
+
   local = @local(point)
   local.x / (1.0 + local.y * local.y).sqrt()
 }
@@ -189,25 +205,33 @@ fn Line.local(self, point: Vec3<F64>) -> Vec3<F64> { @frame().inverse().carry(po
 
 // Returns the motion that takes the x axis to this line, and the center to its nearest point on it.
 fn Line.frame(self) -> Motion {
-  (sin, cos) = half_span(@start.direction, @end.direction)
+  claim result.magnification() <= max_frame_stretch
+
+  (sin, cos) = half_span(@start, @end)
   stretch = if cos >= 0.0 { (1.0 + cos) / sin } else { sin / (1.0 - cos) }
-  rightward = rightward_of(@start.direction, @end.direction)
-  Motion { first_turn: vec2(0.0, 1.0), stretch, last_turn: rightward }
+  Motion { first_turn: vec2(0.0, 1.0), stretch, last_turn: rightward_of(@start, @end) }
 }
 
-// Returns the sine and cosine of half the angle from one place on the rim counterclockwise to
-// another.
-fn half_span(start: Vec2<F64>, end: Vec2<F64>) -> (F64, F64) {
-  (((end - start) / 2.0).length(), ((start + end) / 2.0).length().copysign(start.cross(end)))
+// Returns the sine and cosine of half the angle from one ideal point counterclockwise to another.
+fn half_span(start: IdealPoint, end: IdealPoint) -> (F64, F64) {
+  claim 0.0 <= result.0 <= 1.5 and result.1.abs() <= 1.0 + 1e-9
+
+  (from, to) = (start.direction, end.direction)
+  middle = (from + to) / 2.0
+  prove middle.length_squared() + ((from - to) / 2.0).length_squared() <= 1.0 + 1e-12
+  prove 0.0 <= middle.length() <= 1.0 + 1e-10
+  (rim_gap(start, end) / 2.0, middle.length().copysign(from.cross(to)))
 }
 
-// Returns the direction that's square to the way from one place on the rim to another, on its
-// right.
-fn rightward_of(start: Vec2<F64>, end: Vec2<F64>) -> Vec2<F64> {
-  (middle, half_chord) = ((start + end) / 2.0, (end - start) / 2.0)
+// Returns the direction that's square to the way from one ideal point to another, on its right.
+fn rightward_of(start: IdealPoint, end: IdealPoint) -> Vec2<F64> {
+  claim is_unit(result)
+
+  (from, to) = (start.direction, end.direction)
+  (middle, half_chord) = ((from + to) / 2.0, (to - from) / 2.0)
   (sin, cos) = half_span(start, end)
 
-  // Both terms point that way. The first is accurate for places that are close together, and the
+  // Both terms point that way. The first is accurate for points that are close together, and the
   // second for ones that are opposite.
   direction_of(middle * cos + vec2(half_chord.y, -half_chord.x) * sin)
 }

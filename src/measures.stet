@@ -43,13 +43,19 @@ pub fn signed_polygon_area(vertices: [Point]) -> F64 {
 
 // Returns the motion that slides one point to another, along the line through them.
 pub fn Motion.translation(from: Point, to: Point) -> Motion {
+  claim never panics
+
   // On the way, the outward direction turns by the angle that the path spans at the center, plus
   // the area that it sweeps. Unlike the bearings between the points, that holds up as they meet.
   (start, end) = (outward_frame(from), outward_frame(to))
   half_area = direction_of(half_wedge(from, to))
+  prove is_unit(half_area)
   span = turned(end.last_turn, flipped(start.last_turn))
-  twist = turned(span, turned(half_area, half_area))
-  start.inverse().followed_by(Motion { ..end, first_turn: flipped(twist) })
+  prove is_within(span, 3.0) and is_within(turned(half_area, half_area), 3.0)
+  twist = direction_of(turned(span, turned(half_area, half_area)))
+  start.inverse().then(Motion { ..end, first_turn: flipped(twist) }) catch _ {
+    panic("two points are no farther apart than max_distance")
+  }
 }
 
 // Returns the motion that takes the center to a point, with the x axis facing another.
@@ -70,14 +76,16 @@ fn bearing(from: Point, to: Point) -> Vec2<F64> {
   direction_of(outward_frame(from).inverse().carry(to.to_hyperboloid()).xy())
 }
 
-// Returns the point at a distance along a frame's x axis.
-fn point_along(frame: Motion, distance: F64) -> Point {
-  lift(frame.carry(vec3(distance.sinh(), 0.0, distance.cosh())).xy())
+// Returns the point at a distance along a frame's x axis, or in another of its directions.
+fn point_along(frame: Motion, distance: F64, direction: Vec2<F64> = x_axis) -> Point {
+  lift(frame.carry(Vec3.of(direction * distance.sinh(), distance.cosh())).xy())
 }
 
 // Returns a vector whose angle is half the signed area of the triangle that two points make with
 // the center. For their places a and b in the disk it's (1 - a·b, a×b), arranged not to cancel.
 fn half_wedge(from: Point, to: Point) -> Vec2<F64> {
+  claim is_within(result, 100.0)
+
   chord = to.to_disk() - from.to_disk()
   margins = 1.0 / (1.0 + from.t) + 1.0 / (1.0 + to.t)
   vec2(margins + chord.length_squared() / 2.0, from.to_disk().cross(chord))

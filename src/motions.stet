@@ -5,6 +5,13 @@ part of hyperbolic
 // No two points are farther apart than this, so a longer motion would leave none in range.
 const max_distance = 2.0 * (max_radius + tolerance)
 
+const max_stretch = max_distance.exp()
+
+// The most stretch that it takes to reach a point or a line from the center, and that much after
+// the rounding of a turn there.
+const max_frame_stretch = 2.0 * max_height * (1.0 + 1e-8)
+const max_turned_stretch = max_frame_stretch * (1.0 + 1e-7)
+
 const x_axis: Vec2<F64> = vec2(1.0, 0.0)
 
 // A Lorentz transformation of the hyperboloid, kept as four steps: flip y if is_mirrored, turn
@@ -18,15 +25,30 @@ pub type Motion {
   stretch: F64 = 1.0,              // The slide's distance is the logarithm of this.
   last_turn: Vec2<F64> = x_axis,
 }
+  claim is_unit(@first_turn) and is_unit(@last_turn)
+  claim 1.0 / max_stretch <= @stretch <= max_stretch
+
+// Whether a vector has a length of 1, to within rounding. Squaring the magnitudes lets the prover
+// see that their signs don't matter.
+spec fn is_unit(v: Vec2<F64>) -> Bool {
+  is_within(v, 1.01) and (v.x.abs() * v.x.abs() + v.y.abs() * v.y.abs() - 1.0).abs() <= 2e-15
+}
+
+spec fn is_within(v: Vec2<F64>, limit: F64) -> Bool { v.x.abs() <= limit and v.y.abs() <= limit }
+
+// Whether a vector points up within the cone, give or take rounding, and is far from overflowing.
+spec fn is_in_cone(v: Vec3<F64>) -> Bool { 0.99 <= v.z <= 1e19 and is_within(v.xy(), 1.02 * v.z) }
+
+spec fn Motion.magnification(self) -> F64 { max(@stretch, 1.0 / @stretch) }
 
 pub fn Motion.identity() -> Motion { Motion {} }
 
 // Returns the motion that slides the center a distance, at an angle from the x axis.
 pub fn Motion.step(distance: F64, angle: F64 = 0.0) -> Motion fails Refusal {
   check_finite(distance)
-  direction = unit_at(angle)
-  if distance.abs() > max_distance { fail :too_near_rim }
-  Motion { first_turn: flipped(direction), stretch: distance.exp(), last_turn: direction }
+  (direction, stretch) = (unit_at(angle), distance.exp())
+  if not (1.0 / max_stretch <= stretch <= max_stretch) { fail :too_near_rim }
+  Motion { first_turn: flipped(direction), stretch, last_turn: direction }
 }
 
 pub fn Motion.rotation(angle: F64, around: Point = Point.center()) -> Motion fails Refusal {
@@ -39,9 +61,65 @@ pub fn Motion.mirror() -> Motion { Motion { is_mirrored: true } }
 // Returns the motion that does this one and then the next. It's as accurate as doing them in turn,
 // for any point that stays in range in between. It's refused if it would leave no point in range.
 pub fn Motion.then(self, next: Motion) -> Motion fails Refusal {
-  combined = @followed_by(next)
-  if combined.displacement() > max_distance { fail :too_near_rim }
-  combined
+  // There's room to go out to any frame, turn or flip there, and come back.
+  claim if @magnification() <= max_frame_stretch and next.stretch == 1.0 {
+    succeeds and result.magnification() <= max_turned_stretch
+  }
+
+  claim if @magnification() <= max_turned_stretch and next.magnification() <= max_frame_stretch {
+    succeeds
+  }
+
+  // If next is mirrored, its flip goes to the front, and reverses the two turns that it passes.
+  middle_turn = turned(flipped_if(next.is_mirrored, @last_turn), next.first_turn)
+  prove is_within(middle_turn, 3.0)
+  sum = (@stretch * next.stretch).sqrt()
+  difference = (@stretch / next.stretch).sqrt()
+  prove 1e-18 <= sum <= 1e18 and 1e-18 <= difference <= 1e18
+  (before, stretch, after) = as_one_slide(half_turn(middle_turn), sum, difference)
+  if stretch > max_stretch { fail :too_near_rim }
+
+  // The turns are scaled back to a length of 1, so that errors in their length can't build up.
+  Motion {
+    is_mirrored: @is_mirrored != next.is_mirrored,
+    first_turn: direction_of(turned(flipped_if(next.is_mirrored, @first_turn), before)),
+    stretch,
+    last_turn: direction_of(turned(after, next.last_turn)),
+  }
+}
+
+// Rewrites a slide, a turn and a slide as a turn, a stretch and a turn. It takes half of the turn,
+// and the stretches for half the sum and half the difference of the slides' distances.
+fn as_one_slide(half: Vec2<F64>, sum: F64, difference: F64) -> (Vec2<F64>, F64, Vec2<F64>) {
+  proved require is_unit(half), 1e-18 <= sum <= 1e18, 1e-18 <= difference <= 1e18
+
+  claim is_within(result.0, 3.0) and result.1 >= 0.99 and is_within(result.2, 3.0)
+
+  // The limits are a little over max_frame_stretch, and its square root.
+  claim if are_within(sum, difference, 485_165_640.0) { result.1 <= max_stretch }
+  claim if are_within(sum, difference, 22_026.4752) { result.1 <= max_turned_stretch }
+
+  // As a map of the disk they're z -> (a z + b) / (b* z + a*), for these complex a and b, whose
+  // sizes and directions give the answer.
+  a = vec2(half.x * (sum + 1.0 / sum), half.y * (difference + 1.0 / difference)) / 2.0
+  b = vec2(half.x * (sum - 1.0 / sum), half.y * (difference - 1.0 / difference)) / 2.0
+  prove is_within(a, 1e19) and is_within(b, 1e19)
+  prove is_unit(direction_of(a)) and is_unit(direction_of(b))
+  root_stretch = b.length() + (1.0 + b.length_squared()).sqrt()
+  proof if are_within(sum, difference, 485_165_640.0) {
+    turn_only_shortens(half, sum, difference, 485_165_640.0)
+  }
+
+  proof if are_within(sum, difference, 22_026.4752) {
+    turn_only_shortens(half, sum, difference, 22_026.4752)
+  }
+
+  before = turned(direction_of(a), flipped(direction_of(b)))
+  (before, root_stretch * root_stretch, turned(direction_of(a), direction_of(b)))
+}
+
+spec fn are_within(a: F64, b: F64, limit: F64) -> Bool {
+  1.0 / limit <= a <= limit and 1.0 / limit <= b <= limit
 }
 
 pub fn Motion.inverse(self) -> Motion {
@@ -64,49 +142,50 @@ pub fn Point.moved(self, motion: Motion) -> Point fails Refusal {
 // Moves a vector, which may be out of range before or after. The norm is its t² - x² - y², which is
 // 1 on the hyperboloid and 0 on the cone.
 fn Motion.carry(self, vector: Vec3<F64>, norm: F64 = 1.0) -> Vec3<F64> {
+  // This loose limit is only to show that nothing overflows.
+  spec is_tame = is_in_cone(vector) and 0.0 <= norm <= 1.0
+  spec limit = vector.z * @magnification()
+
+  claim if is_tame { is_within(result.xy(), 20.0 * limit) }
+
   place = turned(flipped_if(@is_mirrored, vector.xy()), @first_turn)
 
   // A slide multiplies t + x by the stretch, and divides t - x by it. The smaller of those would be
   // lost in a subtraction, so it comes from their product.
   larger = vector.z + place.x.abs()
   smaller = (norm + place.y * place.y) / larger
+  prove if is_tame { is_within(place, 2.2 * vector.z) }
+  prove if is_tame {
+    0.0 <= larger <= 7.0 * vector.z and 0.0 <= smaller <= 7.0 * vector.z
+  }
+
   ahead = (if place.x >= 0.0 { larger } else { smaller }) * @stretch
   behind = (if place.x >= 0.0 { smaller } else { larger }) / @stretch
+  prove 0.99 <= @magnification() <= 1e18
+  prove if is_tame { 0.9 <= limit <= 1e38 }
+  prove if is_tame { 0.0 <= ahead <= 7.1 * limit }
+  prove if is_tame { 0.0 <= behind <= 7.1 * limit }
+  prove if is_tame { place.y.abs() <= 8.0 * limit }
+  proof if is_tame { slide_is_bounded(ahead, behind, place.y, @last_turn, limit) }
   Vec3.of(turned(vec2((ahead - behind) / 2.0, place.y), @last_turn), (ahead + behind) / 2.0)
-}
-
-fn Motion.followed_by(self, next: Motion) -> Motion {
-  // If next is mirrored, its flip goes to the front, and reverses the two turns that it passes.
-  middle_turn = turned(flipped_if(next.is_mirrored, @last_turn), next.first_turn)
-  half = half_turn(middle_turn)
-
-  // That leaves a slide, a turn and a slide. As a map of the disk they're z -> (a z + b) / (b* z +
-  // a*), for these complex a and b, whose sizes and directions give a turn, a slide and a turn.
-  sum = (@stretch * next.stretch).sqrt()
-  difference = (@stretch / next.stretch).sqrt()
-  a = vec2(half.x * (sum + 1.0 / sum), half.y * (difference + 1.0 / difference)) / 2.0
-  b = vec2(half.x * (sum - 1.0 / sum), half.y * (difference - 1.0 / difference)) / 2.0
-  root_stretch = b.length() + (1.0 + b.length_squared()).sqrt()
-  before = turned(direction_of(a), flipped(direction_of(b)))
-  after = turned(direction_of(a), direction_of(b))
-
-  // The turns are scaled back to a length of 1, so that errors in their length can't build up.
-  Motion {
-    is_mirrored: @is_mirrored != next.is_mirrored,
-    first_turn: direction_of(turned(flipped_if(next.is_mirrored, @first_turn), before)),
-    stretch: root_stretch * root_stretch,
-    last_turn: direction_of(turned(after, next.last_turn)),
-  }
 }
 
 // Returns the motion that does, where a frame puts the center, what this one does at the center.
 fn Motion.within(self, frame: Motion) -> Motion {
-  frame.inverse().followed_by(self).followed_by(frame)
+  proved require @stretch == 1.0, frame.magnification() <= max_frame_stretch
+
+  claim never panics
+
+  frame.inverse().then(self).then(frame) catch _ {
+    panic("a trip to a frame and back is no longer than max_distance")
+  }
 }
 
 // Returns the motion that takes the center to a point, with the x axis leading away from the
 // center.
 fn outward_frame(point: Point) -> Motion {
+  claim result.magnification() <= max_frame_stretch
+
   Motion { stretch: point.t + point.place().length(), last_turn: direction_of(point.place()) }
 }
 
@@ -122,12 +201,16 @@ fn flipped_if(is_flipped: Bool, place: Vec2<F64>) -> Vec2<F64> {
 
 // Returns a turn that makes the given one when it's done twice.
 fn half_turn(turn: Vec2<F64>) -> Vec2<F64> {
+  claim if is_within(turn, 3.0) { is_unit(result) }
+
   direction_of(if turn.x >= 0.0 { vec2(1.0 + turn.x, turn.y) } else { vec2(turn.y, 1.0 - turn.x) })
 }
 
-// Scales a vector to a length of 1. For one so short that its square could underflow, any direction
-// will do.
+// Scales a vector to a length of 1. For one so short that it stands for no distance at all, any
+// direction will do.
 fn direction_of(vector: Vec2<F64>) -> Vec2<F64> {
+  claim if is_within(vector, 1e29) { is_unit(result) }
+
   length = vector.length()
-  if length < 1e-100 { x_axis } else { vector / length }
+  if length < 1e-25 { x_axis } else { vector / length }
 }

@@ -10,6 +10,7 @@ const max_height = 242_582_800.0
 pub type Point { x: F64, y: F64, t: F64 }
   claim 1.0 <= @t <= max_height
   claim @t == (1.0 + @x * @x + @y * @y).sqrt()
+  claim is_within(vec2(@x, @y), 1.01 * @t)
 
 Point is Equal
 
@@ -33,8 +34,18 @@ fn lift(place: Vec2<F64>) -> Point {
 fn Point.place(self) -> Vec2<F64> { vec2(@x, @y) }
 
 fn unit_at(angle: F64) -> Vec2<F64> {
+  claim if succeeds { is_unit(result) }
+
   check_finite(angle)
-  vec2(angle.cos_full_range(), angle.sin_full_range())
+  unit = vec2(angle.cos_full_range(), angle.sin_full_range())
+
+  // The prover can't follow sin and cos, so this checks them.
+  (x, y) = (unit.x.abs(), unit.y.abs())
+  if not (x <= 1.0 and y <= 1.0 and (x * x + y * y - 1.0).abs() <= 2e-15) {
+    panic("a cosine and a sine make a unit vector")
+  }
+
+  unit
 }
 
 // Returns the most that one operation's rounding moves a point that's this far from the center.
@@ -46,11 +57,14 @@ pub fn Point.tolerance(self) -> F64 {
 
 fn tolerance_at(height: F64) -> F64 { 1e-12 + 4e-15 * height }
 
-pub fn Point.distance_to(self, other: Point) -> F64 {
+pub fn Point.distance_to(self, other: Point) -> F64 { 2.0 * @sinh_halfway_to(other).asinh() }
+
+// Returns the sinh of half the distance to another point.
+fn Point.sinh_halfway_to(self, other: Point) -> F64 {
   // The textbook acosh(t t' - x x' - y y') subtracts huge terms, and so has no correct digits for
   // neighbors near the rim. This goes by their separation in the disk.
   chord = (other.to_disk() - @to_disk()).length()
-  2.0 * (chord * ((1.0 + @t) * (1.0 + other.t)).sqrt() / 2.0).asinh()
+  chord * ((1.0 + @t) * (1.0 + other.t)).sqrt() / 2.0
 }
 
 // Whether two points are so close that rounding could be all that separates them.

@@ -18,7 +18,7 @@ pub fn View.new() -> View { View { motion: Motion.identity(), focus: Point.cente
 pub fn View.move(edit self, motion: Motion) fails Refusal {
   claim if fails { identical(self, old self) }
 
-  self = view_of(@motion.followed_by(motion))
+  self = view_of(@motion.then(motion))
 }
 
 // Slides the picture, so that what was at one point of the screen is at another.
@@ -33,7 +33,7 @@ pub fn View.look_at(edit self, target: Point) fails Refusal {
   claim if fails { identical(self, old self) }
 
   // This slide is in the scene, where the target is in range even if it's not on the screen.
-  self = view_of(Motion.translation(target, @focus).followed_by(@motion))
+  self = view_of(Motion.translation(target, @focus).then(@motion))
 }
 
 // Changes to a new anchor, without moving the picture. Its placement is the motion that takes its
@@ -41,7 +41,7 @@ pub fn View.look_at(edit self, target: Point) fails Refusal {
 pub fn View.recenter_on(edit self, placement: Motion) fails Refusal {
   claim if fails { identical(self, old self) }
 
-  self = view_of(placement.followed_by(@motion))
+  self = view_of(placement.then(@motion))
 }
 
 // Takes the placements of the anchor's neighbors. If any is nearer to the focus than the anchor is,
@@ -55,16 +55,24 @@ pub fn View.recenter(edit self, neighbors: [Motion]) -> Int? {
     identical(self, old self)
   }
 
-  index = try neighbors.find_min_by(placement => placement.followed_by(@motion).displacement())
-  motion = neighbors[index].followed_by(@motion)
+  index = try neighbors.find_min_by(placement => @distance_to_anchor(placement))
 
   // A neighbor has to win by more than rounding could, or two that tie might swap forever.
-  if not (motion.displacement() < @motion.displacement() - tolerance) { return none }
-  self = view_of(motion) catch _ {
+  if not (@distance_to_anchor(neighbors[index]) < @motion.displacement() - tolerance) {
+    return none
+  }
+
+  @recenter_on(neighbors[index]) catch _ {
     panic("an anchor that's nearer than the last one is in range")
   }
 
   index
+}
+
+// Returns how far an anchor is from the focus. One that's too far to reach counts as infinitely
+// far.
+fn View.distance_to_anchor(self, placement: Motion) -> F64 {
+  placement.then(@motion).displacement() catch _ { F64.infinity() }
 }
 
 // For a scene that has no anchors, this makes the screen's coordinates the scene's. It returns the

@@ -1,0 +1,52 @@
+// Lemmas that bound the numbers in a motion's arithmetic.
+
+part of hyperbolic
+
+// The limit is a vector's height times a motion's magnification.
+proof fn slide_is_bounded(ahead: F64, behind: F64, aside: F64, turn: Vec2<F64>, limit: F64) {
+  require is_unit(turn), 0.9 <= limit <= 1e38, aside.abs() <= 8.0 * limit
+  require 0.0 <= ahead <= 7.1 * limit, 0.0 <= behind <= 7.1 * limit
+
+  claim is_within(turned(vec2((ahead - behind) / 2.0, aside), turn), 20.0 * limit)
+
+  prove ((ahead - behind) / 2.0).abs() <= 8.0 * limit
+
+  turn_is_bounded(vec2((ahead - behind) / 2.0, aside), turn, limit)
+}
+
+proof fn turn_is_bounded(place: Vec2<F64>, turn: Vec2<F64>, limit: F64) {
+  require is_unit(turn), 0.9 <= limit <= 1e38, is_within(place, 8.0 * limit)
+
+  claim is_within(turned(place, turn), 20.0 * limit)
+}
+
+// Two slides go no farther with a turn between them than they do in a straight line.
+proof fn turn_only_shortens(half: Vec2<F64>, sum: F64, difference: F64, limit: F64) {
+  require is_unit(half), 2e4 <= limit <= 1e9
+  require 1.0 / limit <= sum <= limit, 1.0 / limit <= difference <= limit
+
+  spec (along, across) = (sum - 1.0 / sum, difference - 1.0 / difference)
+  spec b = vec2(half.x * along, half.y * across) / 2.0
+
+  claim b.length() + (1.0 + b.length_squared()).sqrt() <= limit * (1.0 + 1e-8)
+
+  prove 0.9e-9 <= sum <= 1e9 and 0.9e-9 <= difference <= 1e9
+  prove along.abs() <= limit * (1.0 + 1e-12)
+  prove across.abs() <= limit * (1.0 + 1e-12)
+  square_is_bounded(half.x, along, limit)
+  square_is_bounded(half.y, across, limit)
+  prove 1.0 + b.length_squared() <= limit * limit * (0.25 + 4e-9)
+  prove b.length() <= limit * (0.5 + 4.5e-9)
+  prove (1.0 + b.length_squared()).sqrt() <= limit * (0.5 + 4.5e-9)
+}
+
+proof fn square_is_bounded(share: F64, whole: F64, limit: F64) {
+  require share.abs() <= 1.01, 2e4 <= limit <= 1e9, whole.abs() <= limit * (1.0 + 1e-12)
+
+  spec half = share * whole / 2.0
+
+  claim half * half <= (share.abs() * share.abs()) * (limit * limit) * (0.25 + 1e-10) + 0.1
+
+  prove whole * whole <= limit * limit * (1.0 + 1e-11)
+  prove half * half <= (share.abs() * share.abs()) * (whole * whole) * (0.25 + 1e-12) + 0.01
+}
