@@ -11,12 +11,21 @@ pub type View {
   pub readonly motion: Motion,  // This takes the scene to the screen.
   pub readonly focus: Point,    // This is the point of the scene that's at the screen's center.
 }
+  // The focus is never out of date.
+  claim Point.center().moved(@motion.inverse()) returns point and @focus == point
 
 pub fn View.new() -> View { View { motion: Motion.identity(), focus: Point.center() } }
 
 // Moves the picture by a motion of the screen. It's refused if the anchor would go out of range.
 pub fn View.move(edit self, motion: Motion) fails Refusal {
-  claim if fails { identical(self, old self) }
+  claim if fails {
+    identical(self, old self)
+  } else {
+    identical(@motion, (old @motion).then(motion))
+  }
+
+  claim succeeds
+    == ((old @motion).then(motion) returns moved and Point.center().moved(moved.inverse()) succeeds)
 
   self = view_of(@motion.then(motion))
 }
@@ -39,7 +48,11 @@ pub fn View.look_at(edit self, target: Point) fails Refusal {
 // Changes to a new anchor, without moving the picture. Its placement is the motion that takes its
 // coordinates to the present anchor's.
 pub fn View.recenter_on(edit self, placement: Motion) fails Refusal {
-  claim if fails { identical(self, old self) }
+  claim if fails {
+    identical(self, old self)
+  } else {
+    identical(@motion, placement.then(old @motion))
+  }
 
   self = view_of(placement.then(@motion))
 }
@@ -48,11 +61,27 @@ pub fn View.recenter_on(edit self, placement: Motion) fails Refusal {
 // this changes to the nearest and returns its index. After a long move, repeat it with each new
 // anchor's neighbors until it returns none.
 pub fn View.recenter(edit self, neighbors: [Motion]) -> Int? {
+  spec before = old @motion
+
+  // It changes only to a nearer anchor, and by just the motion that leaves the picture in place.
   claim if result is some(index) {
     0 <= index < neighbors.size
-      and @motion.displacement() < (old @motion).displacement() - tolerance
+      and neighbors[index].then(before) returns motion
+      and identical(@motion, motion)
+      and @motion.displacement() < before.displacement() - tolerance
   } else {
     identical(self, old self)
+  }
+
+  // No neighbor is nearer than the one that it chose. If it chose none, none was worth changing to.
+  claim every neighbor in neighbors {
+    if neighbor.then(before) returns motion {
+      if result is none {
+        not (motion.displacement() < before.displacement() - tolerance)
+      } else {
+        not (motion.displacement() < @motion.displacement())
+      }
+    }
   }
 
   index = try neighbors.find_min_by(placement => @distance_to_anchor(placement))

@@ -1,7 +1,10 @@
 import hyperbolic { Line, Motion, Point, View }
 import math { pi, tau }
 import random
-import ./samples { any_angle, any_motion, any_point, between, is_same_point, rounds, true_distance }
+import ./samples {
+  any_angle, any_motion, any_neighbor, any_point, between, is_same_point, rounds, tolerance_of,
+  true_distance,
+}
 
 test "dragging and looking bring the right points to the right places" (seed: u32) {
   var rng = random.new(seed), view = View.new()
@@ -88,6 +91,52 @@ test "a tie between two anchors doesn't swap them forever" {
   view.look_at(each(corners[0], corners[0].midpoint(corners[1])))
   expect view.recenter(across_each_side(corners)) is none
   expect view.recenter([]) is none and view.recenter([Motion.step(39.0)]) is none
+}
+
+test "recentering chooses the anchor that's nearest to the focus" (seed: u32) {
+  var rng = random.new(seed)
+  for _ in 0..rounds {
+    var view = View.new()
+    view.move(any_motion(edit rng))
+    (focus, landmark) = (view.focus, any_neighbor(edit rng, view.focus))
+    neighbors = List.filled_by(rng.below(7), _ => {
+      if rng.chance(0.5) {
+        any_motion(edit rng)
+      } else {
+        Motion.translation(Point.center(), any_neighbor(edit rng, focus))
+      }
+    })
+
+    distances = neighbors.map(placement => true_distance(Point.center().moved(placement), focus))
+    (present, nearest) = (true_distance(Point.center(), focus), distances.min() else F64.infinity())
+    (on_screen, margin) = (landmark.moved(view.motion), 2.0 * tolerance_of([focus, landmark]))
+    if view.recenter(neighbors) is some(index) {
+      expect distances[index] <= nearest + margin and distances[index] < present
+      expect true_distance(Point.center(), view.focus).is_near(nearest, margin)
+      if nearest < 3.0 {
+        in_new_anchor = landmark.moved(neighbors[index].inverse())
+        expect true_distance(in_new_anchor.moved(view.motion), on_screen) <= margin
+      }
+    } else {
+      expect nearest >= present - 1e-6 - margin and view.focus == focus
+    }
+  }
+}
+
+test "recentering takes the first of the nearest, and skips a neighbor that's out of reach" {
+  var view = View.new()
+  view.look_at(Point.polar(5.0, 0.0))
+  expect view.recenter([-39.0, 1.0, 4.0, 4.0, 7.0].map(along => Motion.step(along))) == 2
+  expect view.recenter([Motion.step(0.9e-6)]) is none
+  expect view.recenter([Motion.step(1.1e-6)]) == 0
+}
+
+test "a view refuses an anchor that's out of range" {
+  var view = View.new()
+  view.move(Motion.step(15.0))
+  expect view.recenter_on(Motion.step(each(5.1, 39.0))) fails :too_near_rim
+  expect view.drag(Point.center(), Point.polar(5.1, 0.0)) fails :too_near_rim
+  expect is_same_point(view.focus, Point.polar(-15.0, 0.0))
 }
 
 test "changing the anchor doesn't move the picture" (seed: u32) {
