@@ -66,8 +66,17 @@ fn ray_end(motion: Motion, ray: Vec3<F64>) -> IdealPoint {
 // Returns how far apart two ideal points are in the disk. Taking the lesser coordinates from the
 // greater lets the prover see that their order doesn't matter.
 fn rim_gap(a: IdealPoint, b: IdealPoint) -> F64 {
+  claim 0.0 <= result <= 2.9
+  claim if identical(a, b) { result <= 1e-15 }
+  claim if result <= 2.95e-9 { is_within(a.direction - b.direction, 3e-9) }
+
   (p, q) = (a.direction, b.direction)
-  vec2(max(p.x, q.x) - min(p.x, q.x), max(p.y, q.y) - min(p.y, q.y)).length()
+  gap = vec2(max(p.x, q.x) - min(p.x, q.x), max(p.y, q.y) - min(p.y, q.y))
+  prove 0.0 <= gap.x <= 2.03 and 0.0 <= gap.y <= 2.03
+  prove if gap.length() <= 2.95e-9 { gap.x <= 2.96e-9 and gap.y <= 2.96e-9 }
+  prove if gap.x <= 2.96e-9 { (p.x - q.x).abs() <= 3e-9 } by { cases p.x >= q.x }
+  prove if gap.y <= 2.96e-9 { (p.y - q.y).abs() <= 3e-9 } by { cases p.y >= q.y }
+  gap.length()
 }
 
 // Every line is made here.
@@ -79,6 +88,8 @@ pub fn Line.between(start: IdealPoint, end: IdealPoint) -> Line fails Refusal {
 
 // Returns the line that runs through one point and then another.
 pub fn Line.through(from: Point, to: Point) -> Line fails Refusal {
+  claim if succeeds and from.x * to.y == from.y * to.x { result.is_diameter() }
+
   // Extending a line magnifies its rounding, so both orders have to do the same arithmetic.
   if is_inner(from, to) { line_outward(from, to) } else { line_outward(to, from).reversed() }
 }
@@ -91,6 +102,13 @@ fn is_inner(point: Point, other: Point) -> Bool {
 }
 
 fn line_outward(inner: Point, outer: Point) -> Line {
+  claim if succeeds and inner.x * outer.y == inner.y * outer.x { result.is_diameter() }
+
+  prove inner.place().dot(outer.place()).abs() >= 0.0
+  prove if inner.x * outer.y == inner.y * outer.x {
+    in_line_with_center(inner.place(), outer.place())
+  }
+
   frame = Motion.placement(inner, facing: outer)
   if in_line_with_center(inner.place(), outer.place()) { return diameter(outer.place()) }
 
@@ -149,6 +167,8 @@ fn equally_far_out(a: Point, b: Point) -> Bool {
 fn diameter(ahead: Vec2<F64>) -> Line {
   proved require is_within(ahead, 1e29)
 
+  claim succeeds and result.is_diameter()
+
   end = ideal_beyond(ahead)
   Line.between(end.opposite(), end)
 }
@@ -160,6 +180,8 @@ fn crossing_line(frame: Motion, sinh: F64) -> Line {
   cosh = (1.0 + sinh * sinh).sqrt()
   Line.between(ray_end(frame, vec3(sinh, -1.0, cosh)), ray_end(frame, vec3(sinh, 1.0, cosh)))
 }
+
+spec fn Line.is_diameter(self) -> Bool { is_within(@start.direction + @end.direction, 1e-15) }
 
 pub fn Line.reversed(self) -> Line { Line { start: @end, end: @start } }
 

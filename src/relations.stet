@@ -61,7 +61,11 @@ pub fn Line.distance_to_line(self, other: Line) -> F64 {
   2.0 * (gaps / (@width() * other.width())).sqrt().asinh()
 }
 
-fn margin_for(width: F64) -> F64 { end_margin * width + rim_noise }
+fn margin_for(width: F64) -> F64 {
+  claim if 0.0 <= width <= 2.9 { 1e-15 <= result <= 2.95e-9 }
+
+  end_margin * width + rim_noise
+}
 
 // Whether the two lines' ends take turns, going around the rim.
 fn ends_alternate(a: Line, b: Line) -> Bool {
