@@ -2,6 +2,30 @@
 
 part of hyperbolic
 
+proof fn turn_stays_in_cone(place: Vec2<F64>, turn: Vec2<F64>, height: F64, norm: F64) {
+  require is_unit(turn), 0.99 <= height <= 1e19, is_within(place, 1.02 * height), 0.0 <= norm <= 1.0
+
+  spec after = turned(place, turn)
+  spec larger = height + after.x.abs()
+
+  claim is_within(after, 2.2 * height)
+  claim 0.0 <= after.y.abs() <= 7.0 * height and 0.0 <= larger <= 7.0 * height
+  claim 0.0 <= (norm + after.y * after.y) / larger <= 7.0 * height
+}
+
+proof fn stretch_is_bounded(number: F64, height: F64, stretch: F64) {
+  require 0.99 <= height <= 1e19, 0.0 <= number <= 7.0 * height
+  require 1.0 / max_stretch <= stretch <= max_stretch
+
+  spec magnification = max(stretch, 1.0 / stretch)
+  spec limit = height * magnification
+
+  claim 0.9 <= limit <= 1e38 and number <= 8.0 * limit
+  claim 0.0 <= number * stretch <= 7.1 * limit and 0.0 <= number / stretch <= 7.1 * limit
+
+  prove 0.99 <= magnification <= 1e18
+}
+
 // The limit is a vector's height times a motion's magnification.
 proof fn slide_is_bounded(ahead: F64, behind: F64, aside: F64, turn: Vec2<F64>, limit: F64) {
   require is_unit(turn), 0.9 <= limit <= 1e38, aside.abs() <= 8.0 * limit

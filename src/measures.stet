@@ -45,17 +45,23 @@ pub fn signed_polygon_area(vertices: [Point]) -> F64 {
 pub fn Motion.translation(from: Point, to: Point) -> Motion {
   claim never panics
 
-  // On the way, the outward direction turns by the angle that the path spans at the center, plus
-  // the area that it sweeps. Unlike the bearings between the points, that holds up as they meet.
   (start, end) = (outward_frame(from), outward_frame(to))
-  half_area = direction_of(half_wedge(from, to))
-  prove is_unit(half_area)
-  span = turned(end.last_turn, flipped(start.last_turn))
-  prove is_within(span, 3.0) and is_within(turned(half_area, half_area), 3.0)
-  twist = direction_of(turned(span, turned(half_area, half_area)))
+  twist = outward_twist(start.last_turn, end.last_turn, direction_of(half_wedge(from, to)))
   start.inverse().then(Motion { ..end, first_turn: flipped(twist) }) catch _ {
     panic("two points are no farther apart than max_distance")
   }
+}
+
+// Along a path, the outward direction turns by the angle that the path spans at the center, plus
+// the area that it sweeps. Unlike the bearings between its ends, that holds up as they meet.
+fn outward_twist(start: Vec2<F64>, end: Vec2<F64>, half_area: Vec2<F64>) -> Vec2<F64> {
+  proved require is_unit(start), is_unit(end), is_unit(half_area)
+
+  claim is_unit(result)
+
+  (span, area) = (turned(end, flipped(start)), turned(half_area, half_area))
+  prove is_within(span, 3.0) and is_within(area, 3.0)
+  direction_of(turned(span, area))
 }
 
 // Returns the motion that takes the center to a point, with the x axis facing another.
@@ -73,6 +79,8 @@ fn facing_frame(at: Point, facing: Point) -> Motion {
 
 // Returns the direction from one point to another, with the x axis leading away from the center.
 fn bearing(from: Point, to: Point) -> Vec2<F64> {
+  claim is_unit(result)
+
   direction_of(outward_frame(from).inverse().carry(to.to_hyperboloid()).xy())
 }
 

@@ -154,19 +154,16 @@ fn Motion.carry(self, vector: Vec3<F64>, norm: F64 = 1.0) -> Vec3<F64> {
   // lost in a subtraction, so it comes from their product.
   larger = vector.z + place.x.abs()
   smaller = (norm + place.y * place.y) / larger
-  prove if is_tame { is_within(place, 2.2 * vector.z) }
-  prove if is_tame {
-    0.0 <= larger <= 7.0 * vector.z and 0.0 <= smaller <= 7.0 * vector.z
-  }
-
   ahead = (if place.x >= 0.0 { larger } else { smaller }) * @stretch
   behind = (if place.x >= 0.0 { smaller } else { larger }) / @stretch
-  prove 0.99 <= @magnification() <= 1e18
-  prove if is_tame { 0.9 <= limit <= 1e38 }
-  prove if is_tame { 0.0 <= ahead <= 7.1 * limit }
-  prove if is_tame { 0.0 <= behind <= 7.1 * limit }
-  prove if is_tame { place.y.abs() <= 8.0 * limit }
-  proof if is_tame { slide_is_bounded(ahead, behind, place.y, @last_turn, limit) }
+  proof if is_tame {
+    turn_stays_in_cone(flipped_if(@is_mirrored, vector.xy()), @first_turn, vector.z, norm)
+    stretch_is_bounded(larger, vector.z, @stretch)
+    stretch_is_bounded(smaller, vector.z, @stretch)
+    stretch_is_bounded(place.y.abs(), vector.z, @stretch)
+    slide_is_bounded(ahead, behind, place.y, @last_turn, limit)
+  }
+
   Vec3.of(turned(vec2((ahead - behind) / 2.0, place.y), @last_turn), (ahead + behind) / 2.0)
 }
 
