@@ -33,8 +33,6 @@ proof fn slide_is_bounded(ahead: F64, behind: F64, aside: F64, turn: Vec2<F64>, 
 
   claim is_within(turned(vec2((ahead - behind) / 2.0, aside), turn), 20.0 * limit)
 
-  prove ((ahead - behind) / 2.0).abs() <= 8.0 * limit
-
   turn_is_bounded(vec2((ahead - behind) / 2.0, aside), turn, limit)
 }
 
@@ -70,7 +68,4 @@ proof fn square_is_bounded(share: F64, whole: F64, limit: F64) {
   spec half = share * whole / 2.0
 
   claim half * half <= (share.abs() * share.abs()) * (limit * limit) * (0.25 + 1e-10) + 0.1
-
-  prove whole * whole <= limit * limit * (1.0 + 1e-11)
-  prove half * half <= (share.abs() * share.abs()) * (whole * whole) * (0.25 + 1e-12) + 0.01
 }

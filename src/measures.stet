@@ -60,7 +60,6 @@ fn outward_twist(start: Vec2<F64>, end: Vec2<F64>, half_area: Vec2<F64>) -> Vec2
   claim is_unit(result)
 
   (span, area) = (turned(end, flipped(start)), turned(half_area, half_area))
-  prove is_within(span, 3.0) and is_within(area, 3.0)
   direction_of(turned(span, area))
 }
 
