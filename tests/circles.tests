@@ -109,6 +109,14 @@ test "circles that touch, from outside or inside, meet once" {
 test "circles that are apart or nested don't meet" {
   other = each(on_axis(4.0, 0.9), on_axis(1.5, 1.0), on_axis(1.5, 3.0), on_axis(1.0, 1.0))
   expect on_axis(1.0, 2.0).intersections_with_circle(other).is_empty()
+  expect other.intersections_with_circle(on_axis(1.0, 2.0)).is_empty()
+}
+
+test "a far point's rounding is allowed for, even by a circle around the center" {
+  far = Point.polar(19.0, 0.0)
+  expect on_axis(0.0, 19.0 - 1e-7).contains(far) and not on_axis(0.0, 19.0 - 1e-6).contains(far)
+  expect on_axis(0.0, 18.0 - 1e-7).intersections_with_circle(Circle(far, 1.0)).size == 1
+  expect on_axis(0.0, 18.0 - 1e-6).intersections_with_circle(Circle(far, 1.0)).is_empty()
 }
 
 test "a circle with no radius is a point" {

@@ -268,6 +268,13 @@ test "points with the same x in the half-plane give a vertical line" (seed: u32)
   }
 }
 
+test "points with the same x give a vertical line, even if they're very close" {
+  (x, y) = (each(3.0, -0.7), each(0.1, 5.0))
+  line = Line.through(Point.from_half_plane(x, y), Point.from_half_plane(x, y + 1e-9))
+  expect line.to_half_plane() is :vertical(found) and found.is_near(x, 1e-14)
+  expect line.end.to_half_plane() is none
+}
+
 test "a line down to the ideal point that's below its point is vertical" {
   x = -2.811884449579808
   line = Line.toward(Point.from_half_plane(x, 3.190980891038777e-6), IdealPoint.from_half_plane(x))

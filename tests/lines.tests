@@ -24,6 +24,17 @@ test "a line runs from its first point to its second" {
   expect line.reversed().signed_distance_to(Point.polar(3.0, 1.0 + pi / 2.0)).is_near(-3.0, 1e-14)
 }
 
+test "a point's distance from a line is positive on both sides" {
+  expect x_axis().distance_to(Point.polar(each(3.0, -3.0), pi / 2.0)).is_near(3.0, 1e-14)
+}
+
+test "a line through points on both sides of the center has exactly opposite ends" (seed: u32) {
+  var rng = random.new(seed)
+  angle = any_angle(edit rng)
+  line = Line.through(Point.polar(-between(edit rng, 0.1, 19.0), angle), Point.polar(2.0, angle))
+  expect line.start.to_disk() == -line.end.to_disk()
+}
+
 // This is divided by e with each unit that a point travels toward the ideal point.
 fn remoteness(point: Point, end: IdealPoint) -> F64 {
   (end.to_disk() - point.to_disk()).length_squared() * (1.0 + point.to_hyperboloid().z)

@@ -119,6 +119,10 @@ test "a slight rotation about a far point moves the center by the right amount" 
   expect rotation.displacement().is_near(2.0 * (radius.sinh() * (angle / 2.0).sin()).asinh(), 1e-12)
 }
 
+test "a step backward has a positive displacement" {
+  expect Motion.step(each(-2.0, 2.0), 1.0).displacement().is_near(2.0, 1e-15)
+}
+
 test "a move that ends too near the rim is refused" {
   expect Point.polar(19.0, 0.0).moved(Motion.step(1.1)) fails :too_near_rim
   expect Point.polar(-20.0, 0.0).moved(Motion.step(40.0)) succeeds

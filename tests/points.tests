@@ -31,6 +31,14 @@ test "a point comes back from each model" (seed: u32) {
   }
 }
 
+// Most other tests take their margins from these, so they would all loosen along with them.
+test "the tolerance is what the README says" {
+  expect hyperbolic.tolerance == 1e-6 and max_radius == 20.0
+  expect Point.center().tolerance().is_near(1e-12, 1e-14)
+  expect Point.polar(10.0, 1.0).tolerance().is_near(4.5e-11, 1e-12)
+  expect Point.polar(20.0, 1.0).tolerance().is_near(0.97e-6, 1e-8)
+}
+
 test "distance agrees with the reference, in either order" (seed: u32) {
   var rng = random.new(seed)
   for _ in 0..rounds {

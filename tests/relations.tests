@@ -136,6 +136,16 @@ test "ends are one only if they're within a billionth of the width" {
     == [:crossing, :meeting_at_infinity, :meeting_at_infinity, :diverging]
 }
 
+test "the ends of narrow lines are one only if they're within 1e-14" {
+  narrow = Line.between(IdealPoint.at(0.0), IdealPoint.at(1e-7))
+  nudged = [-2e-14, -0.9e-14, 0.9e-14, 2e-14].map(angle => {
+    Line.between(IdealPoint.at(-1e-7), IdealPoint.at(angle))
+  })
+
+  expect nudged.map(line => line.relation_to(narrow))
+    == [:diverging, :meeting_at_infinity, :meeting_at_infinity, :crossing]
+}
+
 test "lines that cross beyond the limit are classed, but their crossing is refused" {
   left = Line.between(IdealPoint.at(0.0), IdealPoint.at(1e-8))
   right = Line.between(IdealPoint.at(0.999e-8), IdealPoint.at(2e-8))
