@@ -59,26 +59,35 @@ A line is always within the tolerance of the two points that it was made from, a
 
     1e-15 + 4e-15 · w² · cosh(r) · cosh(s) / sinh(d)
 
-where `w` is the distance between the ends, which is at most 2. Two ends count as one if they're within `1e-9 · w + 1e-14`. The worst case is a line that heads straight out, made from two points on the same side of the center. If those are a unit apart:
+where `w` is the distance between the ends, which is at most 2. Once that's over a hundredth of `w`, don't trust the end at all. Two ends count as one if they're within `1e-9 · w + 1e-14`. The worst case is a line that heads straight out, made from two points on the same side of the center. If those are a unit apart:
 
 | Both points are within | What to trust |
 |-|-|
 | 6 of the center | Its class, and its picture |
 | 9 | Its picture in the disk, to 1e-6. A line that should be equal to it, or share an end, may be given another class |
-| 20 | Only the part near the points. From about 16, the far end could be anywhere |
+| 20 | Only the part near the points. |
 
 Nothing is refused for this, so recenter first, make the line from points that are farther apart, or keep its ends and use `Line.between`. Three cases don't suffer from it:
 - Two points give exactly the same line in either order.
 - Points that are in line with the center, to within rounding, give a line that goes exactly through it.
 - Otherwise, points with the same x in the half-plane give a vertical line. Far out, such points may be in line with the center too.
 
+A motion magnifies an end's error too, by up to `e^displacement`, and one motion after another can compound that. So move the original line by a combined motion, and don't keep moving the result. Ends that are identical stay identical.
+
 ## What's proved
-- Every `Point` has finite coordinates and is within the limit. `from_disk` accepts all coordinates more than 4.2e-9 inside the rim, and none within 4e-9 of it. `to_disk` always lands inside the rim.
-- Two lines get exactly one class, which is the same whichever is given first, and whichever way each runs. They have a crossing angle exactly when they're classed as crossing, and a shared end exactly when they're classed as meeting at infinity. `intersection` returns none exactly when they aren't classed as crossing.
-- A line whose ends are opposite, to within 1e-7, draws in the disk as a straight segment between them. A segment to or from the center is straight too.
-- A refused call leaves a `View` as it was. `recenter` either changes nothing or brings the anchor nearer to the screen's center, as `displacement` measures it.
+- **Points.** Every `Point` has finite coordinates and is within the limit. `from_disk` accepts all coordinates more than 4.2e-9 inside the rim, and none within 4e-9 of it. `to_disk` always lands inside the rim. Every `IdealPoint` is on the rim, to within 2e-15.
+- **Motions.** However a `Motion` was made or combined, its numbers are finite, its two turns have a length of 1 to within 2e-15, and its slide is no longer than the plane is wide. So it can't drift away from being a motion. Translations, rotations and reflections always fit that limit. That applying one rounds within the tolerance is only tested.
+- **Classes.** Two lines get exactly one class, which is the same whichever is given first, and whichever way each runs. A line is equal to itself. Lines with an identical end are equal or meet at infinity. Lines only meet at infinity if an end of each has the same coordinates to within 3e-9, and are only equal if both ends do. Telling crossing from diverging is only tested.
+- **What follows from a class.** Lines have a crossing angle exactly when they're classed as crossing, and a shared end exactly when they're classed as meeting at infinity. `intersection` returns none exactly when they aren't classed as crossing.
+- **Lines.** If two points give a line, they give the same one reversed in the other order.
+- **Straight lines.** These draw in the disk as straight: a line whose ends are opposite to within 1e-7, a line through two points whose hyperboloid coordinates are exactly in line with the center (as when one is the center), a line from the center toward an ideal point, and a segment to or from the center. The other ways to make a line through the center are only tested, and so is that any other line is an arc.
+- **Views.** A refused call leaves a `View` as it was, and its `focus` is always the center moved by the inverse of its `motion`. `move` is accepted exactly when the combined motion and that focus are in range. `recenter` changes to the nearest neighbor if that's nearer than the anchor by more than 1e-6, and otherwise changes nothing. These go by `then`, `moved` and `displacement`, whose answers are only tested.
+
+## What's checked at run time
+- That a cosine and a sine make a unit vector, whenever an angle is given. The proofs about motions and ideal points rest on this, since the prover can't follow those functions.
+- That a nearer anchor is in range, on every call of `recenter`.
+
+A failure of either would be a panic.
 
 ## What's only tested
-Everything about the values themselves is tested, on random figures out to the limit: that motions preserve distance, that a pair of lines gets the right class, that a line made through the center has opposite ends, that conversions come back to the same point, that distances, angles, areas, intersections and arcs are right, and that a recentered view stays accurate. The references are a separate distance formula, the textbook matrices, and figures whose answers are known.
-
-That a nearer anchor is in range is checked on every call of `recenter`.
+The values themselves are tested on random figures: that motions preserve distance, that conversions come back to the same point, that distances, angles, areas and intersections are right, that strokes follow their lines in the disk and the half-plane, that a line's ends and class are as good as "How far to trust a line" says, and that a recentered view stays accurate. Those figures go out to the limit, or to within 3 of it where they need the room. A circle's pictures and `point_at` are only tested for centers within 10, and circles of unequal size that cross for centers within 7. The references are a separate distance formula, the textbook matrices, and figures whose answers are known.
