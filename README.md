@@ -65,7 +65,7 @@ where `w` is the distance between the ends, which is at most 2. Once that's over
 |-|-|
 | 6 of the center | Its class, and its picture |
 | 9 | Its picture in the disk, to 1e-6. A line that should be equal to it, or share an end, may be given another class |
-| 20 | Only the part near the points. |
+| 20 | Only the part near the points |
 
 Nothing is refused for this, so recenter first, make the line from points that are farther apart, or keep its ends and use `Line.between`. Three cases don't suffer from it:
 - Two points give exactly the same line in either order.
@@ -76,7 +76,7 @@ A motion magnifies an end's error too, by up to `e^displacement`, and one motion
 
 ## What's proved
 - **Points.** Every `Point` has finite coordinates and is within the limit. `from_disk` accepts all coordinates more than 4.2e-9 inside the rim, and none within 4e-9 of it. `to_disk` always lands inside the rim. Every `IdealPoint` is on the rim, to within 2e-15.
-- **Motions.** However a `Motion` was made or combined, its numbers are finite, its two turns have a length of 1 to within 2e-15, and its slide is no longer than the plane is wide. So it can't drift away from being a motion. Translations, rotations and reflections always fit that limit. That applying one rounds within the tolerance is only tested.
+- **Motions.** However a `Motion` was made or combined, its numbers are finite, its two turns have a length of 1 to within 2e-15, and its slide is at most a hair over 40. So it can't drift away from being a motion. `step` and `then` refuse a longer slide, and translations, rotations and reflections never need one. That applying one rounds within the tolerance is only tested.
 - **Classes.** Two lines get exactly one class, which is the same whichever is given first, and whichever way each runs. A line is equal to itself. Lines with an identical end are equal or meet at infinity. Lines only meet at infinity if an end of each has the same coordinates to within 3e-9, and are only equal if both ends do. Telling crossing from diverging is only tested.
 - **What follows from a class.** Lines have a crossing angle exactly when they're classed as crossing, and a shared end exactly when they're classed as meeting at infinity. `intersection` returns none exactly when they aren't classed as crossing.
 - **Lines.** If two points give a line, they give the same one reversed in the other order.
@@ -90,4 +90,4 @@ A motion magnifies an end's error too, by up to `e^displacement`, and one motion
 A failure of either would be a panic.
 
 ## What's only tested
-The values themselves are tested on random figures: that motions preserve distance, that conversions come back to the same point, that distances, angles, areas and intersections are right, that strokes follow their lines in the disk and the half-plane, that a line's ends and class are as good as "How far to trust a line" says, and that a recentered view stays accurate. Those figures go out to the limit, or to within 3 of it where they need the room. A circle's pictures and `point_at` are only tested for centers within 10, and circles of unequal size that cross for centers within 7. The references are a separate distance formula, the textbook matrices, and figures whose answers are known.
+The values themselves are tested on random figures: that motions preserve distance, that conversions come back to the same point, that distances, angles, areas and intersections are right, that strokes follow their lines in the disk and the half-plane, that a line's ends and class are as good as "How far to trust a line" says, and that a recentered view stays accurate. Most of those figures go out to the limit, or as near as their size allows. `Motion.placement` is only tested by itself within 9 of the center, and `look_at` and `drag` within 13. The references are a separate distance formula, the textbook matrices, and figures whose answers are known.

@@ -2,8 +2,8 @@ import hyperbolic { Circle, Line, Motion, Point }
 import math { pi, tau }
 import random
 import ./samples {
-  any_angle, any_distinct_pair, any_motion, any_pair, any_point, between, is_same_point, rounds,
-  tolerance_of, true_distance, x_axis,
+  any_angle, any_distinct_pair, any_motion, any_neighbor, any_pair, any_point, between,
+  is_same_point, rounds, tolerance_of, true_distance, x_axis,
 }
 
 test "a circle's size is Euclidean when it's small, and grows exponentially" {
@@ -74,6 +74,27 @@ test "two circles through a point meet, at points that are on both" (seed: u32) 
       margin = 2.0 * tolerance_of([first.center, second.center, common])
       expect true_distance(first.center, common).is_near(first.radius, margin)
       expect true_distance(second.center, common).is_near(second.radius, margin)
+    }
+  }
+}
+
+test "far circles of unequal size meet at points that are on both" (seed: u32) {
+  var rng = random.new(seed)
+  for _ in 0..rounds {
+    // The other common point is this one's reflection, which is as near to a, and so in range.
+    (a, b) = any_distinct_pair(edit rng, 15.0)
+    point = any_neighbor(edit rng, a)
+    (first, second) = (Circle(a, true_distance(a, point)), Circle(b, true_distance(b, point)))
+    for found in [
+      first.intersections_with_circle(second),
+      second.intersections_with_circle(first),
+    ] {
+      expect not found.is_empty()
+      for common in found {
+        margin = 2.0 * tolerance_of([a, b, point, common])
+        expect true_distance(a, common).is_near(first.radius, margin)
+        expect true_distance(b, common).is_near(second.radius, margin)
+      }
     }
   }
 }

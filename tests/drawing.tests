@@ -157,6 +157,25 @@ test "a circle's pictures pass through its points" (seed: u32) {
   }
 }
 
+test "a circle's points are on it and on its pictures, out to the limit" (seed: u32) {
+  var rng = random.new(seed)
+  for _ in 0..rounds {
+    (center, on_it) = any_pair(edit rng)
+    circle = Circle(center, true_distance(center, on_it))
+    (disk, half, margin) = (circle.to_disk(), circle.to_half_plane(), tolerance_of([center, on_it]))
+    expect (on_it.to_disk() - disk.center).length().is_near(disk.radius, 1e-14)
+    expect (on_it.to_half_plane() - half.center).length()
+      .is_near(half.radius, margin * half.center.y + 1e-15 * half.center.length())
+
+    point = circle.point_at(any_angle(edit rng)) catch :too_near_rim {
+      expect true_distance(Point.center(), center) + circle.radius > 20.0
+      continue
+    }
+
+    expect true_distance(center, point).is_near(circle.radius, tolerance_of([center, point]))
+  }
+}
+
 test "strokes in the half-plane pass through their points" (seed: u32) {
   var rng = random.new(seed)
   for _ in 0..rounds {
