@@ -107,6 +107,11 @@ test "any two points give the same line in either order, running the other way" 
   }
 }
 
+test "two far neighbors have the same bisector in either order" {
+  (a, b) = (Point.from_half_plane(3.0, 0.0001), Point.from_half_plane(3.0002, 0.0001))
+  expect Line.bisector(a, b).relation_to(Line.bisector(b, a)) == :equal
+}
+
 test "a line made from other points on it is equal to it" (seed: u32) {
   var rng = random.new(seed)
   for _ in 0..rounds {
