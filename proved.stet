@@ -35,6 +35,7 @@ pub proof fn line_ignores_order(a: Point, b: Point) {
   require a != b
 
   claim if Line.through(a, b) returns line { identical(Line.through(b, a), line.reversed()) }
+  claim if Line.bisector(a, b) returns line { identical(Line.bisector(b, a), line.reversed()) }
 
   spec (p, q) = (a.to_hyperboloid().xy(), b.to_hyperboloid().xy())
   prove p.length_squared() <= 1e18 and q.length_squared() <= 1e18

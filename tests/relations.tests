@@ -2,7 +2,8 @@ import hyperbolic { IdealPoint, Line, Motion, Point, Relation }
 import math { pi, tau }
 import random
 import ./samples {
-  any_angle, any_distinct_pair, any_motion, any_point, between, rounds, true_distance, x_axis,
+  any_angle, any_distinct_pair, any_motion, any_neighbor, any_point, between, rounds, true_distance,
+  x_axis,
 }
 
 // The line between two of twelve marks on the rim. A whole turn can be added to a mark, which names
@@ -97,13 +98,28 @@ test "two far points on one side give the same line in either order" {
   expect Line.through(a, b).relation_to(Line.through(b, a)) == :equal
 }
 
-test "any two points give the same line in either order, running the other way" (seed: u32) {
+test "any two points give the same lines in either order, running the other way" (seed: u32) {
   var rng = random.new(seed)
   for _ in 0..rounds {
     (a, b) = any_distinct_pair(edit rng)
-    (there, back) = (Line.through(a, b), Line.through(b, a))
-    expect there.relation_to(back) == :equal
-    expect there.start == back.end and there.end == back.start
+    for (there, back) in [
+      (Line.through(a, b), Line.through(b, a)),
+      (Line.bisector(a, b), Line.bisector(b, a)),
+    ] {
+      expect there.relation_to(back) == :equal
+      expect there.start == back.end and there.end == back.start
+    }
+  }
+}
+
+test "a perpendicular is the same line whichever way its base runs" (seed: u32) {
+  var rng = random.new(seed)
+  for _ in 0..rounds {
+    (a, b) = any_distinct_pair(edit rng)
+    (base, point) = (Line.through(a, b), any_neighbor(edit rng, a))
+    expect base.perpendicular_through(point)
+        .relation_to(base.reversed().perpendicular_through(point))
+      == :equal
   }
 }
 
