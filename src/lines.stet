@@ -90,11 +90,13 @@ pub fn Line.between(start: IdealPoint, end: IdealPoint) -> Line fails Refusal {
 pub fn Line.through(from: Point, to: Point) -> Line fails Refusal {
   claim if succeeds and from.x * to.y == from.y * to.x { result.is_diameter() }
 
-  // Extending a line magnifies its rounding, so both orders have to do the same arithmetic.
   if is_inner(from, to) { line_outward(from, to) } else { line_outward(to, from).reversed() }
 }
 
 // Whether a point is nearer to the center than another. Their coordinates settle a tie.
+//
+// Extending a line magnifies its rounding, so whatever makes one from two points starts from the
+// inner one. Both orders then do the same arithmetic.
 fn is_inner(point: Point, other: Point) -> Bool {
   (own, others) = (point.place().length_squared(), other.place().length_squared())
   if own != others { return own < others }
@@ -133,6 +135,14 @@ pub fn Line.toward(from: Point, end: IdealPoint) -> Line fails Refusal {
 
 // Returns the line of points that are equally far from two others. The first is on its left.
 pub fn Line.bisector(left: Point, right: Point) -> Line fails Refusal {
+  if is_inner(left, right) {
+    bisector_from_left(left, right)
+  } else {
+    bisector_from_left(right, left).reversed()
+  }
+}
+
+fn bisector_from_left(left: Point, right: Point) -> Line {
   frame = Motion.placement(left, facing: right)
   if equally_far_out(left, right) {
     return diameter(-rightward_of(ideal_beyond(left.place()), ideal_beyond(right.place())))
