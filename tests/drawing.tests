@@ -324,3 +324,8 @@ test "an SVG path moves once, and then follows each stroke" {
   expect svg_path([:arc(back)]) == "M0 1A1 1 0 0 1 1 0"
   expect svg_path([]) == ""
 }
+
+test "an SVG path of a tree's two branches draws each from the root" {
+  (root, right, up) = (vec2(0.0, 0.0), vec2(0.5, 0.0), vec2(0.0, 0.5))
+  expect svg_path([:straight(root, right), :straight(root, up)]) == "M0 0L0.5 0M0 0L0 0.5"
+}
