@@ -2,8 +2,8 @@ import hyperbolic { Arc, Circle, IdealPoint, Line, Motion, Point, Segment, Strok
 import math { pi }
 import random
 import ./samples {
-  angle_at_center, any_angle, any_column, any_distinct_pair, any_length, any_pair, any_point,
-  between, rounds, tolerance_of, true_distance, x_axis,
+  angle_at_center, any_angle, any_column, any_distinct_pair, any_length, any_motion_for, any_pair,
+  any_point, between, rounds, tolerance_of, true_distance, x_axis,
 }
 import vectors { Vec2, vec2 }
 
@@ -328,4 +328,53 @@ test "an SVG path moves once, and then follows each stroke" {
 test "an SVG path of a tree's two branches draws each from the root" {
   (root, right, up) = (vec2(0.0, 0.0), vec2(0.5, 0.0), vec2(0.0, 0.5))
   expect svg_path([:straight(root, right), :straight(root, up)]) == "M0 0L0.5 0M0 0L0 0.5"
+}
+
+// Follows a path as a pen would, and returns where each thing that it draws starts and ends.
+fn drawn_by(path: Str) -> List<(Vec2<F64>, Vec2<F64>)> {
+  var pen = vec2(F64.nan(), F64.nan()), drawn = List<(Vec2<F64>, Vec2<F64>)>()
+  for command in path.replace("M", ";M ").replace("L", ";L ").replace("A", ";A ").split(';') {
+    words = command.words().list()
+    if words.is_empty() { continue }
+    numbers = words[words.size - 2..].map(word => word.to_float() else panic("it's a number"))
+    place = vec2(numbers[0], numbers[1])
+    if words[0] != "M" { drawn.push((pen, place)) }
+    pen = place
+  }
+
+  drawn
+}
+
+test "an SVG path draws every stroke between its own ends" (seed: u32) {
+  var rng = random.new(seed)
+  nodes = List.filled_by(6, _ => any_point(edit rng))
+  edges =
+    List.filled_by(rounds, _ => Segment { from: nodes[rng.below(6)], to: nodes[rng.below(6)] })
+  strokes = each(edges.map(edge => edge.to_disk()), edges.map(edge => edge.to_half_plane()))
+  drawn = drawn_by(svg_path(strokes))
+  expect drawn.size == strokes.size
+  for i, stroke in strokes {
+    (from, to) = match stroke {
+      :straight(from, to) => (from, to)
+      :arc(arc) => (arc.from, arc.to)
+    }
+
+    expect (drawn[i].0 - from).length() <= 1e-6 * max(1.0, from.y) and drawn[i].1 == to
+  }
+}
+
+// A break in an outline would spoil its fill.
+test "an outline stays in one piece, though its corners differ by rounding" (seed: u32) {
+  var rng = random.new(seed)
+  corners = List.filled_by(rounds, _ => any_point(edit rng))
+  sides = List.filled_by(rounds, i => {
+    motion = any_motion_for(edit rng, corners[i])
+    Segment {
+      from: corners[i].moved(motion).moved(motion.inverse()),
+      to: corners[(i + 1) % rounds],
+    }
+  })
+
+  expect svg_path(sides.map(side => side.to_disk())).count("M") == 1
+  expect svg_path(sides.map(side => side.to_half_plane())).count("M") == 1
 }
