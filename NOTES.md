@@ -27,4 +27,5 @@
 - A polygon with fewer than three vertices has an area of 0. If its sides cross, each region counts by how often the boundary winds around it.
 - A line within 1e-6 of the center draws as straight, and so does any segment whose arc would turn by less than 2e-6 radians.
 - A line draws as vertical in the half-plane if it shares an end with the top of the disk, by the margin above. So a semicircle that's over a billion wide may draw as vertical, which is off by up to 2e-9 y² at a height y.
+- An SVG path joins a stroke to the one before if they're within 1e-6 in the picture (times y, above 1 in the half-plane), and otherwise lifts the pen.
 - A view refuses a move that would leave its anchor more than 20 from the screen's center. On a tie between anchors, it keeps the one that it has.

@@ -35,7 +35,7 @@ The curvature is -1, angles are in radians, and y points up. A call that can't g
 | `Motion` | `identity`, `step`, `translation`, `rotation`, `reflection`, `mirror`, `placement` | `then`, `inverse`, `displacement`, `is_mirrored` |
 | `View` | `new` | `move`, `drag`, `look_at`, `recenter`, `recenter_on`, `recenter_scene`, `motion`, `focus` |
 
-Points, ideal points, lines and circles have `moved(motion)`. Lines, circles and segments have `to_disk()` and `to_half_plane()` for drawing. `polygon_area` and `signed_polygon_area` take a list of vertices.
+Points, ideal points, lines and circles have `moved(motion)`. Lines, circles and segments have `to_disk()` and `to_half_plane()` for drawing, and `svg_path` writes any list of strokes as one path. `polygon_area` and `signed_polygon_area` take a list of vertices.
 
 ## Accuracy, and traveling far
 Points can be up to 20 from the center. One operation's rounding moves a point by at most `point.tolerance()`, which is 1e-12 near the center, 5e-11 at a distance of 10, and 1e-6 at the limit. A question that's sensitive in itself magnifies that, as when lines cross at a shallow angle, or a line is extended far beyond two close points. Compare points with `coincides_with`, since `==` is exact.

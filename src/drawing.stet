@@ -69,22 +69,30 @@ pub fn IdealPoint.to_half_plane(self) -> F64? {
 // Returns the angle of the arc's start, as seen from its center.
 pub fn Arc.start_angle(self) -> F64 { (@from.y - @center.y).atan2(@from.x - @center.x) }
 
-// Returns the data of an SVG path through strokes, each of which starts where the last one ended.
-// SVG's y points down, so draw it inside `transform="scale(1 -1)"`.
+// Returns the data of an SVG path that draws the strokes. Those that follow on from each other are
+// joined, so an outline can be filled. SVG's y points down, so draw it inside
+// `transform="scale(1 -1)"`.
 pub fn svg_path(strokes: [Stroke]) -> Text {
-  var path = ""
+  var path = "", pen: Vec2<F64>? = none
   for piece in strokes {
-    (from, command) = match piece {
-      :straight(from, to) => (from, "L{to.x} {to.y}")
+    (from, to, command) = match piece {
+      :straight(from, to) => (from, to, "L")
       :arc(Arc { from, to, radius, sweep, .. }) =>
-        (from, "A{radius} {radius} 0 0 {if sweep > 0.0 { 1 } else { 0 }} {to.x} {to.y}")
+        (from, to, "A{radius} {radius} 0 0 {if sweep > 0.0 { 1 } else { 0 }} ")
     }
 
-    if path.is_empty() { path.add("M{from.x} {from.y}") }
-    path.add(command)
+    if not (pen is some(place) and is_same_place(place, from)) { path.add("M{from.x} {from.y}") }
+    path.add("{command}{to.x} {to.y}")
+    pen = to
   }
 
   path
+}
+
+// Whether rounding could be all that separates two places in a picture. The half-plane magnifies a
+// distance by its y, and the disk never magnifies one.
+fn is_same_place(a: Vec2<F64>, b: Vec2<F64>) -> Bool {
+  (a - b).length() <= tolerance * max(1.0, b.y)
 }
 
 // Joins two places, given a vector whose angle is half of the sweep. As the sweep goes to 0, an
