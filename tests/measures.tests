@@ -139,3 +139,7 @@ test "fewer than three vertices have no area" {
   (a, b) = (Point.polar(1.0, 2.0), Point.polar(2.0, 1.0))
   expect polygon_area([]) == 0.0 and polygon_area([a]) == 0.0 and polygon_area([a, b]) < 1e-15
 }
+
+test "two far vertices have no area at all" {
+  expect signed_polygon_area([Point.polar(10.0, 1.0), Point.polar(10.0, 1.0001)]) == 0.0
+}
