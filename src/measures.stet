@@ -26,11 +26,17 @@ pub fn Point.angle_between(self, first: Point, second: Point) -> F64 fails Refus
 }
 
 // Returns the area of a polygon whose sides don't cross. It needn't be convex.
-pub fn polygon_area(vertices: [Point]) -> F64 { signed_polygon_area(vertices).abs() }
+pub fn polygon_area(vertices: [Point]) -> F64 {
+  claim if vertices.size < 3 { result == 0.0 }
+
+  signed_polygon_area(vertices).abs()
+}
 
 // The area is positive if the vertices go counterclockwise. If sides cross, each region counts once
 // for each time that the boundary winds around it.
 pub fn signed_polygon_area(vertices: [Point]) -> F64 {
+  claim if vertices.size < 3 { result == 0.0 }
+
   var area = 0.0, previous = vertices.last() else return 0.0
   for vertex in vertices {
     wedge = half_wedge(previous, vertex)
