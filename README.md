@@ -80,6 +80,7 @@ A motion magnifies an end's error too, by up to `e^displacement`, and one motion
 - **Classes.** Two lines get exactly one class, which is the same whichever is given first, and whichever way each runs. A line is equal to itself. Lines with an identical end are equal or meet at infinity. Lines only meet at infinity if an end of each has the same coordinates to within 3e-9, and are only equal if both ends do. Telling crossing from diverging is only tested.
 - **What follows from a class.** Lines have a crossing angle exactly when they're classed as crossing, and a shared end exactly when they're classed as meeting at infinity. `intersection` returns none exactly when they aren't classed as crossing.
 - **Lines.** If two points give a line or a bisector, they give the same one reversed in the other order.
+- **Areas.** Fewer than three vertices have an area of 0. Other areas are only tested.
 - **Straight lines.** These draw in the disk as straight: a line whose ends are opposite to within 1e-7, a line through two points whose hyperboloid coordinates are exactly in line with the center (as when one is the center), a line from the center toward an ideal point, and a segment to or from the center. The other ways to make a line through the center are only tested, and so is that any other line is an arc.
 - **Views.** A refused call leaves a `View` as it was, and its `focus` is always the center moved by the inverse of its `motion`. `move` is accepted exactly when the combined motion and that focus are in range. `recenter` changes to the nearest neighbor if that's nearer than the anchor by more than 1e-6, and otherwise changes nothing. These go by `then`, `moved` and `displacement`, whose answers are only tested.
 

@@ -37,7 +37,10 @@ pub fn polygon_area(vertices: [Point]) -> F64 {
 pub fn signed_polygon_area(vertices: [Point]) -> F64 {
   claim if vertices.size < 3 { result == 0.0 }
 
-  var area = 0.0, previous = vertices.last() else return 0.0
+  // The wedges of a way there and back only cancel to within rounding.
+  if vertices.size < 3 { return 0.0 }
+
+  var area = 0.0, previous = vertices[vertices.size - 1]
   for vertex in vertices {
     wedge = half_wedge(previous, vertex)
     area += 2.0 * wedge.y.atan2(wedge.x)
