@@ -91,4 +91,4 @@ A motion magnifies an end's error too, by up to `e^displacement`, and one motion
 A failure of either would be a panic.
 
 ## What's only tested
-The values themselves are tested on random figures: that motions preserve distance, that conversions come back to the same point, that distances, angles, areas and intersections are right, that strokes follow their lines in the disk and the half-plane, that a line's ends and class are as good as "How far to trust a line" says, and that a recentered view stays accurate. Most of those figures go out to the limit, or as near as their size allows. `Motion.placement` is only tested by itself within 9 of the center, and `look_at` and `drag` within 13. The references are a separate distance formula, the textbook matrices, and figures whose answers are known.
+The values themselves are tested on random figures: that motions preserve distance, that conversions come back to the same point, that distances, angles, areas and intersections are right, that strokes follow their lines in the disk and the half-plane, that a line's ends and class are as good as "How far to trust a line" says, and that a recentered view stays accurate. Most of those figures go out to the limit, or as near as their size allows. The references are a separate distance formula, the textbook matrices, and figures whose answers are known.

@@ -2,8 +2,8 @@ import hyperbolic { Motion, Point, polygon_area, signed_polygon_area }
 import math { pi, tau }
 import random
 import ./samples {
-  any_angle, any_motion, any_neighbor, any_pair, any_point, between, is_same_point, rounds,
-  tolerance_of, true_distance,
+  any_angle, any_distinct_pair, any_motion, any_neighbor, any_pair, any_point, between,
+  is_same_point, rounds, tolerance_of, true_distance,
 }
 
 test "a point part of the way divides the distance in that proportion" (seed: u32) {
@@ -97,6 +97,18 @@ test "a placement takes the x axis through both points" (seed: u32) {
     frame = Motion.placement(a, b)
     expect is_same_point(Point.center().moved(frame), a)
     expect is_same_point(Point.polar(true_distance(a, b), 0.0).moved(frame), b, [a])
+  }
+}
+
+test "a placement faces its second point, out to the limit" (seed: u32) {
+  var rng = random.new(seed)
+  for _ in 0..rounds {
+    (a, b) = any_distinct_pair(edit rng)
+    (frame, whole) = (Motion.placement(a, b), true_distance(a, b))
+    along = Point.polar(min(whole, 19.999), 0.0)
+    (ahead, margin) = (along.moved(frame), tolerance_of([a, b, along]))
+    expect is_same_point(Point.center().moved(frame), a) and not frame.is_mirrored
+    expect true_distance(ahead, b).is_near(max(whole - 19.999, 0.0), margin)
   }
 }
 

@@ -2,8 +2,8 @@ import hyperbolic { Line, Motion, Point, View }
 import math { pi, tau }
 import random
 import ./samples {
-  any_angle, any_motion, any_neighbor, any_point, between, is_same_point, rounds, tolerance_of,
-  true_distance,
+  any_angle, any_motion, any_neighbor, any_pair, any_point, between, is_same_point, rounds,
+  tolerance_of, true_distance,
 }
 
 test "dragging and looking bring the right points to the right places" (seed: u32) {
@@ -18,6 +18,24 @@ test "dragging and looking bring the right points to the right places" (seed: u3
     grabbed = from.moved(view.motion.inverse())
     view.drag(from, to)
     expect true_distance(grabbed.moved(view.motion), to) <= hyperbolic.tolerance
+  }
+}
+
+test "dragging and looking are right out to the limit" (seed: u32) {
+  var rng = random.new(seed), view = View.new()
+  for _ in 0..rounds {
+    (target, grabbed) = any_pair(edit rng)
+    before = view.focus
+    view.look_at(target)
+    expect is_same_point(view.focus, target, [before])
+    expect is_same_point(target.moved(view.motion), Point.center(), [before, target])
+
+    // Dragging toward the screen's center keeps the new focus between two points that are in range.
+    if true_distance(target, grabbed) > 19.999 { continue }
+    from = grabbed.moved(view.motion)
+    to = from.toward(Point.center(), rng.float())
+    view.drag(from, to)
+    expect is_same_point(grabbed.moved(view.motion), to, [target, grabbed, from])
   }
 }
 
