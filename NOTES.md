@@ -2,6 +2,7 @@
 
 ## Open questions about the spec
 - **How near the rim is too near?** The spec gives no number. A point is refused if it's more than 20 from the center, which is within about 4e-9 of the disk's rim. That's as far as 64-bit floats can place a point to within 1e-6, which is taken as the spec's "tolerance".
+- **Should Klein coordinates be refused sooner?** They're refused beyond 10 from the center, where they're as crowded as the disk's are at 20. But from about 5 on, a point that comes back from them may not pass `coincides_with`, though it's within 1e-6. Refusing those would halve their range, so they're accepted.
 - **When do two rounded lines share an end?** The spec gives no margin. Two ends count as one if they're within a billionth of the smaller line's width in the disk, or too close for rounding to tell apart. So lines that cross at less than about 1e-4 radians (3e-3 at the limit), or pass that close, may be classed as meeting at infinity. A motion magnifies part of the rim, so a pair whose ends are close but not identical can change its class when it's moved.
 - **Should a line be refused when rounding decides its far end?** Two close points far from the center fix a line near themselves, but not where it ends on the other side, so its class and its picture there can be wrong. The spec only refuses points, and a board's far edges are such lines, so they're accepted. README.md gives the bound.
 
@@ -10,11 +11,11 @@
 2. Any two lines are exactly one of equal, crossing, meeting at infinity or diverging, and the answer is the same whichever I give first.
 3. I'm never handed a point that's too near the rim to trust. It's refused, and a point that's comfortably inside is not.
 4. A line through the center draws as a straight segment, and any other as an arc that follows the line.
-5. A point that I convert to another model and back is the same point.
+5. A point that I convert to another model and back is the same point, to within the tolerance.
 6. However far I travel, a view that I keep recentering shows what's around me as accurately as it did at the start.
 
 ## Other rules
-- Klein coordinates are refused beyond 10 from the center, where they're as crowded as the disk's are at 20. Any point can be converted to them.
+- Any point can be converted to Klein coordinates, even one that's too far out to come back.
 - The half-plane has the center at (0, 1), and the top of the disk at infinity.
 - Points that coincide give no line, bisector, placement or angle, and are refused as `same_point`.
 - A line that's made from points goes exactly through the center if rounding in those points could be all that makes it miss. That includes bisectors and perpendiculars.

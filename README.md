@@ -38,7 +38,11 @@ The curvature is -1, angles are in radians, and y points up. A call that can't g
 Points, ideal points, lines and circles have `moved(motion)`. Lines, circles and segments have `to_disk()` and `to_half_plane()` for drawing, and `svg_path` writes any list of strokes as one path. `polygon_area` and `signed_polygon_area` take a list of vertices.
 
 ## Accuracy, and traveling far
-Points can be up to 20 from the center. One operation's rounding moves a point by at most `point.tolerance()`, which is 1e-12 near the center, 5e-11 at a distance of 10, and 1e-6 at the limit. A question that's sensitive in itself magnifies that, as when lines cross at a shallow angle, or a line is extended far beyond two close points. Compare points with `coincides_with`, since `==` is exact.
+Points can be up to 20 from the center. One operation's rounding moves a point by at most `point.tolerance()`, which is 1e-12 near the center, 5e-11 at a distance of 10, and 1e-6 at the limit. That goes by the farthest point that's involved, so a point that you bring in from far away keeps the error that it had there. A question that's sensitive in itself magnifies that, as when lines cross at a shallow angle, or a line is extended far beyond two close points.
+
+Klein coordinates hold fewer digits. A point that's `r` from the center comes back from them to within `1e-12 + 1e-15 · cosh(r)²`, which is about 1e-7 at their limit of 10.
+
+Compare points with `coincides_with`, since `==` is exact. It only allows for the two points' own tolerance. So if one has been more than 8 from the center and back, or has come from Klein coordinates beyond 4.5, compare their distance with `tolerance` instead.
 
 To go farther, store each tile or tree node relative to its neighbor, as a `Motion`, and let a `View` change which one it's anchored to:
 

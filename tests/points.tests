@@ -31,6 +31,17 @@ test "a point comes back from each model" (seed: u32) {
   }
 }
 
+test "a point comes back from the Klein disk as well as its crowding allows" (seed: u32) {
+  var rng = random.new(seed)
+  for _ in 0..rounds {
+    point = any_point(edit rng, 10.0)
+    (klein, height) = (point.to_klein(), point.to_hyperboloid().z)
+    back = Point.from_klein(klein.x, klein.y)
+    expect true_distance(back, point) <= 1e-12 + 1e-15 * height * height
+    expect back.coincides_with(point) or true_distance(Point.center(), point) > 4.5
+  }
+}
+
 // Most other tests take their margins from these, so they would all loosen along with them.
 test "the tolerance is what the README says" {
   expect hyperbolic.tolerance == 1e-6 and max_radius == 20.0
