@@ -24,7 +24,7 @@ fn main() {
 }
 ```
 
-The curvature is -1, angles are in radians, and y points up. A call that can't give a reliable answer fails with a `Refusal`, such as `too_near_rim`.
+The curvature is -1, angles are in radians, and y points up. A call whose answer would be out of range, or that has none, fails with a `Refusal`, such as `too_near_rim`. One that only magnifies rounding usually isn't refused, so read the next two sections if your figures reach more than 6 from the center.
 
 | Type | Make one with | Ask it for |
 |-|-|-|
@@ -71,10 +71,12 @@ where `w` is the distance between the ends, which is at most 2. Once that's over
 | 9 | Its picture in the disk, to 1e-6. A line that should be equal to it, or share an end, may be given another class |
 | 20 | Only the part near the points |
 
-Nothing is refused for this, so recenter first, make the line from points that are farther apart, or keep its ends and use `Line.between`. Three cases don't suffer from it:
+Bisectors and perpendiculars of far points have uncertain far ends too. Nothing is refused for this, so recenter first, make the line from points that are farther apart, or keep its ends and use `Line.between`. Three cases don't suffer from it:
 - Two points give exactly the same line, and the same bisector, in either order.
 - Points that are in line with the center, to within rounding, give a line that goes exactly through it.
 - Otherwise, points with the same x in the half-plane give a vertical line. Far out, such points may be in line with the center too.
+
+Because close ends count as one, lines that cross at less than about 1e-4 radians may be classed as meeting at infinity, or as equal, and then have no `intersection`. That's so for two lines that start a unit apart at the center, and cross 11 away. Move such lines so that the crossing is near the center, or make them there.
 
 A motion magnifies an end's error too, by up to `e^displacement`, and one motion after another can compound that. So move the original line by a combined motion, and don't keep moving the result. Ends that are identical stay identical.
 
@@ -84,8 +86,8 @@ A motion magnifies an end's error too, by up to `e^displacement`, and one motion
 - **Classes.** Two lines get exactly one class, which is the same whichever is given first, and whichever way each runs. A line is equal to itself. Lines with an identical end are equal or meet at infinity. Lines only meet at infinity if an end of each has the same coordinates to within 3e-9, and are only equal if both ends do. Telling crossing from diverging is only tested.
 - **What follows from a class.** Lines have a crossing angle exactly when they're classed as crossing, and a shared end exactly when they're classed as meeting at infinity. `intersection` returns none exactly when they aren't classed as crossing.
 - **Lines.** If two points give a line or a bisector, they give the same one reversed in the other order.
-- **Areas.** Fewer than three vertices have an area of 0. Other areas are only tested.
 - **Straight lines.** These draw in the disk as straight: a line whose ends are opposite to within 1e-7, a line through two points whose hyperboloid coordinates are exactly in line with the center (as when one is the center), a line from the center toward an ideal point, and a segment to or from the center. The other ways to make a line through the center are only tested, and so is that any other line is an arc.
+- **Areas.** Fewer than three vertices have an area of 0. Other areas are only tested.
 - **Views.** A refused call leaves a `View` as it was, and its `focus` is always the center moved by the inverse of its `motion`. `move` is accepted exactly when the combined motion and that focus are in range. `recenter` changes to the nearest neighbor if that's nearer than the anchor by more than 1e-6, and otherwise changes nothing. These go by `then`, `moved` and `displacement`, whose answers are only tested.
 
 ## What's checked at run time
@@ -95,4 +97,4 @@ A motion magnifies an end's error too, by up to `e^displacement`, and one motion
 A failure of either would be a panic.
 
 ## What's only tested
-The values themselves are tested on random figures: that motions preserve distance, that conversions come back to the same point, that distances, angles, areas and intersections are right, that strokes follow their lines in the disk and the half-plane, that a line's ends and class are as good as "How far to trust a line" says, and that a recentered view stays accurate. Most of those figures go out to the limit, or as near as their size allows. The references are a separate distance formula, the textbook matrices, and figures whose answers are known.
+The values themselves are tested on random figures: that motions preserve distance, that conversions come back to the same point, that distances, angles, areas and intersections are right, that strokes follow their lines in the disk and the half-plane, that an SVG path draws each one where it is, that a line's ends and class are as good as "How far to trust a line" says, and that a recentered view stays accurate. Most of those figures go out to the limit, or as near as their size allows. The references are a separate distance formula, the textbook matrices, and figures whose answers are known.

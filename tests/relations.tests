@@ -167,6 +167,16 @@ test "the ends of narrow lines are one only if they're within 1e-14" {
     == [:diverging, :meeting_at_infinity, :meeting_at_infinity, :crossing]
 }
 
+test "a long thin triangle's sides cross at its tip once that's moved to the center" {
+  tip = Point.polar(11.0, 1.0)
+  (left, right) = (Line.through(Point.polar(1.0, 2.5), tip), Line.through(Point.center(), tip))
+  expect left.relation_to(right) == :meeting_at_infinity
+
+  motion = Motion.translation(tip, Point.center())
+  expect left.moved(motion).intersection(right.moved(motion)) is some(found)
+    and true_distance(found, Point.center()) <= hyperbolic.tolerance
+}
+
 test "lines that cross beyond the limit are classed, but their crossing is refused" {
   left = Line.between(IdealPoint.at(0.0), IdealPoint.at(1e-8))
   right = Line.between(IdealPoint.at(0.999e-8), IdealPoint.at(2e-8))
