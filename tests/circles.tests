@@ -152,3 +152,12 @@ test "what a circle refuses" {
   expect on_axis(15.0, 10.0).intersections_with_line(x_axis()) fails :too_near_rim
   expect on_axis(1.0, 2.0).intersections_with_circle(on_axis(1.0, 2.0)) fails :same_circle
 }
+
+test "a line's meeting point at the center isn't refused along with one that's 24 out" {
+  expect on_axis(12.0, 12.0).intersections_with_line(x_axis()) succeeds
+}
+
+test "two circles' meeting point at 17 isn't refused along with one that's 20.81 out" {
+  beside = Circle(Point.polar(19.0, 1e-8), 2.0)
+  expect on_axis(19.0, 2.0).intersections_with_circle(beside) succeeds
+}
