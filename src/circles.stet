@@ -6,6 +6,9 @@ part of hyperbolic
 pub type Circle { pub readonly center: Point, pub readonly radius: F64 }
   claim 0.0 <= @radius <= max_distance
 
+// One place where a circle meets a line or another circle.
+pub type Meeting = point(Point) | too_near_rim
+
 // It's refused if the radius is so large that no point of any such circle would be in range.
 pub fn Circle.new(center: Point, radius: F64) -> Circle fails Refusal {
   check_finite(radius)
@@ -35,24 +38,42 @@ pub fn Circle.moved(self, motion: Motion) -> Circle fails Refusal {
 
 // Returns up to two points, in the order that the line reaches them. A line that touches the circle
 // to within rounding gives one. It's refused if either is too near the rim.
-pub fn Circle.intersections_with_line(self, line: Line) -> List<Point> fails Refusal {
+pub fn Circle.intersections_with_line(self, line: Line) -> List<Meeting> fails Refusal {
+  claim succeeds and result.size <= 2
+
+  // No meeting is left out, wherever it is.
+  claim if line.distance_to(@center) <= @radius { succeeds and result.size >= 1 }
+  claim if line.distance_to(@center) < @radius - tolerance { succeeds and result.size == 2 }
+
   offset = line.distance_to(@center)
   margin = tolerance_at(max(@center.t, line.least_height()))
   if offset > @radius + margin { return [] }
-  if offset >= @radius - margin { return [line.nearest_point(@center)] }
+  if offset >= @radius - margin { return [:point(line.nearest_point(@center))] }
 
   // This is Pythagoras's theorem, cosh(radius) = cosh(offset) cosh(half_chord), in a form that
   // keeps its digits for a short chord.
   half_chord =
     (((@radius - offset).sinh() * (@radius + offset).sinh()).sqrt() / offset.cosh()).asinh()
   (frame, middle) = (line.frame(), line.sinh_along(@center.to_hyperboloid()).asinh())
-  [point_along(frame, middle - half_chord), point_along(frame, middle + half_chord)]
+  [:point(point_along(frame, middle - half_chord)), :point(point_along(frame, middle + half_chord))]
 }
 
 // Returns up to two points, and first the one on the right of the way to the other's center.
 // Circles that touch to within rounding give one. It's refused if either is too near the rim, or if
 // the circles are the same.
-pub fn Circle.intersections_with_circle(self, other: Circle) -> List<Point> fails Refusal {
+pub fn Circle.intersections_with_circle(self, other: Circle) -> List<Meeting> fails Refusal {
+  spec least = (@radius - other.radius).abs()
+  spec most = @radius + other.radius
+  spec gap = @center.distance_to(other.center)
+
+  // Only the same circle is refused, wherever two others meet.
+  claim if fails { @center.coincides_with(other.center) and least <= tolerance }
+  claim if succeeds { result.size <= 2 }
+
+  // No meeting is left out, wherever it is.
+  claim if succeeds and least <= gap <= most { result.size >= 1 }
+  claim if least + tolerance < gap < most - tolerance { succeeds and result.size == 2 }
+
   apart = @center.distance_to(other.center)
   margin = max(@center.tolerance(), other.center.tolerance())
   if apart <= margin and (@radius - other.radius).abs() <= margin { fail :same_circle }
@@ -65,13 +86,16 @@ pub fn Circle.intersections_with_circle(self, other: Circle) -> List<Point> fail
   if min(apart_slack, min(own_slack, other_slack)) < -margin { return [] }
 
   frame = facing_frame(@center, other.center)
-  if min(apart_slack, own_slack) <= margin { return [point_along(frame, @radius)] }
-  if other_slack <= margin { return [point_along(frame, -@radius)] }
+  if min(apart_slack, own_slack) <= margin { return [:point(point_along(frame, @radius))] }
+  if other_slack <= margin { return [:point(point_along(frame, -@radius))] }
 
   // This is the half-angle formula, for the triangle's angle at this circle's center.
   cos = (((apart + @radius + other.radius) / 2.0).sinh() * (other_slack / 2.0).sinh()).sqrt()
   sin = ((apart_slack / 2.0).sinh() * (own_slack / 2.0).sinh()).sqrt()
   half = direction_of(vec2(cos, sin))
   leftward = turned(half, half)
-  [point_along(frame, @radius, flipped(leftward)), point_along(frame, @radius, leftward)]
+  [
+    :point(point_along(frame, @radius, flipped(leftward))),
+    :point(point_along(frame, @radius, leftward)),
+  ]
 }

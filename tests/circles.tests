@@ -41,7 +41,7 @@ test "a line through two points of a circle meets it at those, in order" (seed: 
     angle = any_angle(edit rng)
     (a, b) = (circle.point_at(angle), circle.point_at(angle + between(edit rng, 1.0, 5.0)))
     found = circle.intersections_with_line(Line.through(a, b))
-    expect found is [first, second]
+    expect found is [:point(first), :point(second)]
       and is_same_point(first, a, [b, circle.center])
       and is_same_point(second, b, [a, circle.center])
   }
@@ -55,7 +55,7 @@ test "a line touches a circle once, and misses a slightly smaller one" (seed: u3
     if radius < 0.1 { continue }
     tangent = Line.through(center, point).perpendicular_through(point)
     found = Circle(center, radius).intersections_with_line(tangent)
-    expect found is [only] and is_same_point(only, point, [center])
+    expect found is [:point(only)] and is_same_point(only, point, [center])
     expect Circle(center, radius - 1e-5).intersections_with_line(tangent).is_empty()
   }
 }
@@ -70,7 +70,8 @@ test "two circles through a point meet, at points that are on both" (seed: u32) 
     second = Circle(b, true_distance(b, point)).moved(motion)
     found = first.intersections_with_circle(second)
     expect not found.is_empty() and found.size == second.intersections_with_circle(first).size
-    for common in found {
+    for meeting in found {
+      :point(common) = meeting else panic("both points are in range")
       margin = 2.0 * tolerance_of([first.center, second.center, common])
       expect true_distance(first.center, common).is_near(first.radius, margin)
       expect true_distance(second.center, common).is_near(second.radius, margin)
@@ -90,7 +91,8 @@ test "far circles of unequal size meet at points that are on both" (seed: u32) {
       second.intersections_with_circle(first),
     ] {
       expect not found.is_empty()
-      for common in found {
+      for meeting in found {
+        :point(common) = meeting else panic("both points are in range")
         margin = 2.0 * tolerance_of([a, b, point, common])
         expect true_distance(a, common).is_near(first.radius, margin)
         expect true_distance(b, common).is_near(second.radius, margin)
@@ -106,7 +108,8 @@ test "circles meet at the corners of an equilateral triangle, right and then lef
     side = true_distance(a, b)
     if not (0.1 < side < 1.9) { continue }
     corner = (side.cosh() / (1.0 + side.cosh())).acos()
-    expect Circle(a, side).intersections_with_circle(Circle(b, side)) is [right, left]
+    expect Circle(a, side).intersections_with_circle(Circle(b, side))
+        is [:point(right), :point(left)]
       and is_same_point(right, b.moved(Motion.rotation(-corner, a)), [a, b])
       and is_same_point(left, b.moved(Motion.rotation(corner, a)), [a, b])
   }
@@ -116,14 +119,15 @@ test "huge circles around far points meet accurately near the center" {
   (a, b, point) = (Point.polar(20.0, 0.0), Point.polar(20.0, 2.0), Point.polar(1.0, 4.0))
   found =
     Circle(a, true_distance(a, point)).intersections_with_circle(Circle(b, true_distance(b, point)))
-  expect found.size == 2 and found.any(common => is_same_point(common, point, [a]))
+  expect found is [:point(right), :point(left)]
+    and (is_same_point(right, point, [a]) or is_same_point(left, point, [a]))
 }
 
 fn on_axis(center: F64, radius: F64) -> Circle { Circle(Point.polar(center, 0.0), radius) }
 
 test "circles that touch, from outside or inside, meet once" {
   (other, at) = each((on_axis(4.0, 1.0), 3.0), (on_axis(2.5, 0.5), 3.0), (on_axis(2.0, 3.0), -1.0))
-  expect on_axis(1.0, 2.0).intersections_with_circle(other) is [only]
+  expect on_axis(1.0, 2.0).intersections_with_circle(other) is [:point(only)]
     and is_same_point(only, Point.polar(at, 0.0))
 }
 
@@ -136,28 +140,18 @@ test "circles that are apart or nested don't meet" {
 test "a far point's rounding is allowed for, even by a circle around the center" {
   far = Point.polar(19.0, 0.0)
   expect on_axis(0.0, 19.0 - 1e-7).contains(far) and not on_axis(0.0, 19.0 - 1e-6).contains(far)
-  expect on_axis(0.0, 18.0 - 1e-7).intersections_with_circle(Circle(far, 1.0)).size == 1
+  expect on_axis(0.0, 18.0 - 1e-7).intersections_with_circle(Circle(far, 1.0)) is [:point(_)]
   expect on_axis(0.0, 18.0 - 1e-6).intersections_with_circle(Circle(far, 1.0)).is_empty()
 }
 
 test "a circle with no radius is a point" {
-  expect on_axis(1.0, 0.0).intersections_with_line(x_axis()).size == 1
-  expect on_axis(1.0, 0.0).intersections_with_circle(on_axis(3.0, 2.0)).size == 1
+  expect on_axis(1.0, 0.0).intersections_with_line(x_axis()) is [:point(_)]
+  expect on_axis(1.0, 0.0).intersections_with_circle(on_axis(3.0, 2.0)) is [:point(_)]
 }
 
 test "what a circle refuses" {
   expect on_axis(0.0, -1.0) fails :negative_radius
   expect on_axis(0.0, F64.nan()) fails :not_finite
   expect on_axis(0.0, 41.0) fails :too_near_rim
-  expect on_axis(15.0, 10.0).intersections_with_line(x_axis()) fails :too_near_rim
   expect on_axis(1.0, 2.0).intersections_with_circle(on_axis(1.0, 2.0)) fails :same_circle
-}
-
-test "a line's meeting point at the center isn't refused along with one that's 24 out" {
-  expect on_axis(12.0, 12.0).intersections_with_line(x_axis()) succeeds
-}
-
-test "two circles' meeting point at 17 isn't refused along with one that's 20.81 out" {
-  beside = Circle(Point.polar(19.0, 1e-8), 2.0)
-  expect on_axis(19.0, 2.0).intersections_with_circle(beside) succeeds
 }
