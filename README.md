@@ -37,6 +37,19 @@ The curvature is -1, angles are in radians, and y points up. A call whose answer
 
 Points, ideal points, lines and circles have `moved(motion)`. Lines, circles and segments have `to_disk()` and `to_half_plane()` for drawing, and `svg_path` writes any list of strokes as one path. `polygon_area` and `signed_polygon_area` take a list of vertices.
 
+## Where circles meet
+`intersections_with_line` and `intersections_with_circle` return a `Meeting` for each place where the shapes meet, so there are none, one or two. Each is either `:point(point)` or `:too_near_rim`. A line's are in the order that it reaches them, and a circle's start with the one on the right of the way to the other's center. Shapes that touch to within rounding give one, and a circle with itself is refused as `same_circle`.
+
+```stet
+axis = Line.through(Point.center(), Point.polar(1.0, 0.0))
+for meeting in Circle(Point.polar(15.0, 0.0), 10.0).intersections_with_line(axis) {
+  Console.print(match meeting {
+    :point(point) => point.distance_to(Point.center()).to_fixed(4)  // First 5.0000,
+    :too_near_rim => "too near the rim"                             // and then this.
+  })
+}
+```
+
 ## Accuracy, and traveling far
 Points can be up to 20 from the center. One operation's rounding moves a point by at most `point.tolerance()`, which is 1e-12 near the center, 5e-11 at a distance of 10, and 1e-6 at the limit. That goes by the farthest point that's involved, so a point that you bring in from far away keeps the error that it had there. A question that's sensitive in itself magnifies that, as when lines cross at a shallow angle, or a line is extended far beyond two close points.
 

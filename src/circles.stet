@@ -36,31 +36,31 @@ pub fn Circle.moved(self, motion: Motion) -> Circle fails Refusal {
   Circle { center: @center.moved(motion), radius: @radius }
 }
 
-// Returns up to two points, in the order that the line reaches them. A line that touches the circle
-// to within rounding gives one. It's refused if either is too near the rim.
-pub fn Circle.intersections_with_line(self, line: Line) -> List<Meeting> fails Refusal {
-  claim succeeds and result.size <= 2
+// Returns up to two meetings, in the order that the line reaches them. A line that touches the
+// circle to within rounding gives one.
+pub fn Circle.intersections_with_line(self, line: Line) -> List<Meeting> {
+  claim result.size <= 2
 
   // No meeting is left out, wherever it is.
-  claim if line.distance_to(@center) <= @radius { succeeds and result.size >= 1 }
-  claim if line.distance_to(@center) < @radius - tolerance { succeeds and result.size == 2 }
+  claim if line.distance_to(@center) <= @radius { result.size >= 1 }
+  claim if line.distance_to(@center) < @radius - tolerance { result.size == 2 }
 
   offset = line.distance_to(@center)
   margin = tolerance_at(max(@center.t, line.least_height()))
   if offset > @radius + margin { return [] }
-  if offset >= @radius - margin { return [:point(line.nearest_point(@center))] }
+
+  (frame, middle) = (line.frame(), line.sinh_along(@center.to_hyperboloid()).asinh())
+  if offset >= @radius - margin { return [meeting_along(frame, middle)] }
 
   // This is Pythagoras's theorem, cosh(radius) = cosh(offset) cosh(half_chord), in a form that
   // keeps its digits for a short chord.
   half_chord =
     (((@radius - offset).sinh() * (@radius + offset).sinh()).sqrt() / offset.cosh()).asinh()
-  (frame, middle) = (line.frame(), line.sinh_along(@center.to_hyperboloid()).asinh())
-  [:point(point_along(frame, middle - half_chord)), :point(point_along(frame, middle + half_chord))]
+  [meeting_along(frame, middle - half_chord), meeting_along(frame, middle + half_chord)]
 }
 
-// Returns up to two points, and first the one on the right of the way to the other's center.
-// Circles that touch to within rounding give one. It's refused if either is too near the rim, or if
-// the circles are the same.
+// Returns up to two meetings, and first the one on the right of the way to the other's center.
+// Circles that touch to within rounding give one. It's refused if the circles are the same.
 pub fn Circle.intersections_with_circle(self, other: Circle) -> List<Meeting> fails Refusal {
   spec least = (@radius - other.radius).abs()
   spec most = @radius + other.radius
@@ -86,16 +86,18 @@ pub fn Circle.intersections_with_circle(self, other: Circle) -> List<Meeting> fa
   if min(apart_slack, min(own_slack, other_slack)) < -margin { return [] }
 
   frame = facing_frame(@center, other.center)
-  if min(apart_slack, own_slack) <= margin { return [:point(point_along(frame, @radius))] }
-  if other_slack <= margin { return [:point(point_along(frame, -@radius))] }
+  if min(apart_slack, own_slack) <= margin { return [meeting_along(frame, @radius)] }
+  if other_slack <= margin { return [meeting_along(frame, -@radius)] }
 
   // This is the half-angle formula, for the triangle's angle at this circle's center.
   cos = (((apart + @radius + other.radius) / 2.0).sinh() * (other_slack / 2.0).sinh()).sqrt()
   sin = ((apart_slack / 2.0).sinh() * (own_slack / 2.0).sinh()).sqrt()
   half = direction_of(vec2(cos, sin))
   leftward = turned(half, half)
-  [
-    :point(point_along(frame, @radius, flipped(leftward))),
-    :point(point_along(frame, @radius, leftward)),
-  ]
+  [meeting_along(frame, @radius, flipped(leftward)), meeting_along(frame, @radius, leftward)]
+}
+
+fn meeting_along(frame: Motion, distance: F64, direction: Vec2<F64> = x_axis) -> Meeting {
+  point = point_along(frame, distance, direction) catch _ { return :too_near_rim }
+  :point(point)
 }
