@@ -1,6 +1,6 @@
 // Where circles meet lines and each other, when a meeting point may be too near the rim.
 
-import hyperbolic { Circle, Line, Point, max_radius }
+import hyperbolic { Circle, Line, Meeting, Point, max_radius }
 import math { pi }
 import random
 import ./samples {
@@ -119,4 +119,22 @@ test "two circles through a point have a meeting on its side, wherever the other
   }
 
   expect refused_count > 0
+}
+
+// Returns the meetings of two circles that both go through the center.
+fn meetings_through_center(a: Point, b: Point) -> List<Meeting> {
+  circle_through(Point.center(), a).intersections_with_circle(circle_through(Point.center(), b))
+}
+
+test "large circles with close, far centers are found to meet at the center" {
+  (distance, angle, error) = each((19.89999, 1e-13, 0.1), (19.9, 1e-8, 1e-5))
+  expect meetings_through_center(Point.polar(19.9, 2.0), Point.polar(distance, 2.0 + angle))
+      is [:too_near_rim, :point(point)]
+    and true_distance(point, Point.center()) <= error
+}
+
+test "circles that are within rounding of touching out of range give their crossing in range" {
+  expect meetings_through_center(Point.polar(19.0, 2.0), Point.polar(18.9, 2.0 + 1e-12))
+      is [:point(point)]
+    and true_distance(point, Point.center()) <= 0.01
 }
