@@ -4,8 +4,8 @@ import hyperbolic { Circle, Line, Meeting, Point, max_radius }
 import math { pi }
 import random
 import ./samples {
-  any_distinct_pair, any_line, any_neighbor, any_point, any_point_on, is_same_point, rounds,
-  tolerance_of, true_distance, width_of, x_axis,
+  any_distinct_pair, any_line, any_neighbor, any_point, any_point_on, between, is_same_point,
+  rounds, tolerance_of, true_distance, width_of, x_axis,
 }
 
 fn circle_at(distance: F64, angle: F64, radius: F64) -> Circle {
@@ -137,4 +137,36 @@ test "circles that are within rounding of touching out of range give their cross
   expect meetings_through_center(Point.polar(19.0, 2.0), Point.polar(18.9, 2.0 + 1e-12))
       is [:point(point)]
     and true_distance(point, Point.center()) <= 0.01
+}
+
+// Returns how far from a point two circles through it may be found to meet, as README.md gives it.
+fn meeting_error(point: Point, a: Point, b: Point) -> F64 {
+  (to_a, to_b, apart) = (true_distance(point, a), true_distance(point, b), true_distance(a, b))
+
+  // These are the half-angle formulas for the angle at the point, which the circles cross at.
+  sin_part = ((apart + to_a - to_b) / 2.0).sinh() * ((apart - to_a + to_b) / 2.0).sinh()
+  cos_part = ((to_a + to_b + apart) / 2.0).sinh() * ((to_a + to_b - apart) / 2.0).sinh()
+  sin = 2.0 * max(sin_part * cos_part, 0.0).sqrt() / (to_a.sinh() * to_b.sinh())
+  2.0 * (point.tolerance() / sin / 2.0).asinh()
+}
+
+test "a meeting point in range is found, however close and far the centers are" (seed: u32) {
+  var rng = random.new(seed), refused_count = 0
+  for _ in 0..rounds {
+    a = any_point(edit rng)
+    b = a.toward(any_neighbor(edit rng, a), 10.0.pow(between(edit rng, -6.0, 0.0)))
+    point = any_point(edit rng)
+    if true_distance(a, b) <= 2.0 * tolerance_of([a, b]) { continue }
+    error = meeting_error(point, a, b)
+    if not (true_distance(Point.center(), point) + error < max_radius) { continue }
+
+    found = circle_through(point, a).intersections_with_circle(circle_through(point, b))
+    expect found.any(meeting => meeting is :point(_))
+    if found.has(:too_near_rim) {
+      expect found.any(meeting => meeting is :point(near) and true_distance(near, point) <= error)
+      refused_count += 1
+    }
+  }
+
+  expect refused_count > 0
 }
