@@ -77,7 +77,24 @@ pub fn Circle.intersections_with_circle(self, other: Circle) -> List<Meeting> fa
   apart = @center.distance_to(other.center)
   margin = max(@center.tolerance(), other.center.tolerance())
   if apart <= margin and (@radius - other.radius).abs() <= margin { fail :same_circle }
+  found = @meetings_with(other, apart, margin)
+  if not found.has(:too_near_rim) { return found }
 
+  // A large circle magnifies any disagreement between the centers' distance and their bearing, by
+  // enough to carry a point out of range. So this looks again, with both taken from one vector.
+  again = @meetings_with(other, seen_from(@center, other.center).length().asinh(), margin: 0.0)
+  if again.size == found.size { return again }
+
+  // Circles that touch to within rounding can stay that close for a long way, and cross in range.
+  if found.size == 1 and again.first_where(meeting => meeting is :point(_)) is some(crossing) {
+    return [crossing]
+  }
+
+  found
+}
+
+// Takes the distance between the centers, and how near the circles have to be to count as touching.
+fn Circle.meetings_with(self, other: Circle, apart: F64, margin: F64) -> List<Meeting> {
   // The centers and a common point make a triangle. These say how much shorter each of its sides is
   // than the other two together.
   apart_slack = @radius + other.radius - apart

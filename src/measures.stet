@@ -89,7 +89,12 @@ fn facing_frame(at: Point, facing: Point) -> Motion {
 fn bearing(from: Point, to: Point) -> Vec2<F64> {
   claim is_unit(result)
 
-  direction_of(outward_frame(from).inverse().carry(to.to_hyperboloid()).xy())
+  direction_of(seen_from(from, to))
+}
+
+// Returns a point's place in another's outward frame. Its length is the sinh of their distance.
+fn seen_from(origin: Point, point: Point) -> Vec2<F64> {
+  outward_frame(origin).inverse().carry(point.to_hyperboloid()).xy()
 }
 
 // Returns the point at a distance along a frame's x axis, or in another of its directions.
