@@ -47,6 +47,9 @@ pub fn Circle.intersections_with_line(self, line: Line) -> List<Meeting> {
 
   offset = line.distance_to(@center)
   margin = tolerance_at(max(@center.t, line.least_height()))
+  prove 0.0 < line.least_height() <= 2.43e8
+  prove 1e-12 <= margin <= 0.99e-6
+  prove @radius + margin >= @radius and @radius - margin >= @radius - tolerance
   if offset > @radius + margin { return [] }
 
   (frame, middle) = (line.frame(), line.sinh_along(@center.to_hyperboloid()).asinh())
@@ -62,20 +65,22 @@ pub fn Circle.intersections_with_line(self, line: Line) -> List<Meeting> {
 // Returns up to two meetings, and first the one on the right of the way to the other's center.
 // Circles that touch to within rounding give one. It's refused if the circles are the same.
 pub fn Circle.intersections_with_circle(self, other: Circle) -> List<Meeting> fails Refusal {
-  spec least = (@radius - other.radius).abs()
-  spec most = @radius + other.radius
   spec gap = @center.distance_to(other.center)
 
   // Only the same circle is refused, wherever two others meet.
-  claim if fails { @center.coincides_with(other.center) and least <= tolerance }
-  claim if succeeds { result.size <= 2 }
+  claim if fails {
+    @center.coincides_with(other.center) and (@radius - other.radius).abs() <= tolerance
+  } else {
+    result.size <= 2
+  }
 
   // No meeting is left out, wherever it is.
-  claim if succeeds and least <= gap <= most { result.size >= 1 }
-  claim if least + tolerance < gap < most - tolerance { succeeds and result.size == 2 }
+  claim if succeeds and @reaches(other, gap) { result.size >= 1 }
+  claim if @cuts(other, gap) { succeeds and result.size == 2 }
 
   apart = @center.distance_to(other.center)
   margin = max(@center.tolerance(), other.center.tolerance())
+  prove 1e-12 <= margin <= 0.99e-6
   if apart <= margin and (@radius - other.radius).abs() <= margin { fail :same_circle }
   found = @meetings_with(other, apart, margin)
   if not found.has(:too_near_rim) { return found }
@@ -93,13 +98,30 @@ pub fn Circle.intersections_with_circle(self, other: Circle) -> List<Meeting> fa
   found
 }
 
+// Whether two circles have a point in common, if their centers are this far apart.
+spec fn Circle.reaches(self, other: Circle, apart: F64) -> Bool {
+  (@radius - other.radius).abs() <= apart <= @radius + other.radius
+}
+
+// Whether they also miss touching by more than the tolerance.
+spec fn Circle.cuts(self, other: Circle, apart: F64) -> Bool {
+  (@radius - other.radius).abs() + tolerance < apart < @radius + other.radius - tolerance
+}
+
 // Takes the distance between the centers, and how near the circles have to be to count as touching.
 fn Circle.meetings_with(self, other: Circle, apart: F64, margin: F64) -> List<Meeting> {
+  claim result.size <= 2
+  claim if margin >= 1e-12 and @reaches(other, apart) { result.size >= 1 }
+  claim if 0.0 <= margin <= 0.99e-6 and @cuts(other, apart) { result.size == 2 }
+
   // The centers and a common point make a triangle. These say how much shorter each of its sides is
   // than the other two together.
   apart_slack = @radius + other.radius - apart
   own_slack = apart + other.radius - @radius
   other_slack = apart + @radius - other.radius
+  spec slack = min(apart_slack, min(own_slack, other_slack))
+  prove if @reaches(other, apart) { slack >= -1e-12 }
+  prove if @cuts(other, apart) { slack > 0.99e-6 }
   if min(apart_slack, min(own_slack, other_slack)) < -margin { return [] }
 
   frame = facing_frame(@center, other.center)
