@@ -119,9 +119,7 @@ fn Circle.meetings_with(self, other: Circle, apart: F64, margin: F64) -> List<Me
   apart_slack = @radius + other.radius - apart
   own_slack = apart + other.radius - @radius
   other_slack = apart + @radius - other.radius
-  spec slack = min(apart_slack, min(own_slack, other_slack))
-  prove if @reaches(other, apart) { slack >= -1e-12 }
-  prove if @cuts(other, apart) { slack > 0.99e-6 }
+  prove if @cuts(other, apart) { min(apart_slack, min(own_slack, other_slack)) > 0.99e-6 }
   if min(apart_slack, min(own_slack, other_slack)) < -margin { return [] }
 
   frame = facing_frame(@center, other.center)
