@@ -60,6 +60,23 @@ test "a line touches a circle once, and misses a slightly smaller one" (seed: u3
   }
 }
 
+test "a line that cuts or misses a circle by more than rounding doesn't touch it" {
+  center = Point.polar(1.0, pi / 2.0)
+  expect Circle(center, 1.0000005).intersections_with_line(x_axis())
+      is [:point(first), :point(second)]
+    and true_distance(first, Point.polar(-0.00087269, 0.0)) <= 1e-8
+    and true_distance(second, Point.polar(0.00087269, 0.0)) <= 1e-8
+  expect Circle(center, 0.9999995).intersections_with_line(x_axis()).is_empty()
+}
+
+test "a line only touches a circle to within its center's tolerance" {
+  offset = each(0.5, 5.0, 12.0, 19.0)
+  center = Point.polar(offset, pi / 2.0)
+  (share, count) = each((-2.0, 0), (-0.5, 1), (0.5, 1), (2.0, 2))
+  circle = Circle(center, offset + share * center.tolerance())
+  expect circle.intersections_with_line(x_axis()).size == count
+}
+
 test "two circles through a point meet, at points that are on both" (seed: u32) {
   var rng = random.new(seed)
   for _ in 0..rounds {
