@@ -30,6 +30,13 @@ test "a fraction can go past an end, if there's a way to go and room for it" {
   expect is_same_point(a.midpoint(a), a)
 }
 
+test "points that coincide give no way to go past either end" {
+  point = Point.polar(2.0, 1.0)
+  other = each(point, Point.polar(2.0 + 1e-13, 1.0))
+  expect point.toward(other, each(-1.0, -1e-9, 1.0 + 1e-9, 2.0)) fails :same_point
+  expect point.toward(other, each(0.0, 0.5, 1.0)).coincides_with(point)
+}
+
 test "an angle is the same wherever it's moved, and a mirror reverses its sign" (seed: u32) {
   var rng = random.new(seed)
   for _ in 0..rounds {
