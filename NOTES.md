@@ -6,7 +6,6 @@
 - **When do two rounded lines share an end?** The spec gives no margin. Two ends count as one if they're within a billionth of the smaller line's width in the disk, or too close for rounding to tell apart. So lines that cross at less than about 1e-4 radians (3e-3 at the limit), or pass that close, may be classed as meeting at infinity. A motion magnifies part of the rim, so a pair whose ends are close but not identical can change its class when it's moved. Is the margin too wide? It affects ordinary figures: in a triangle with a base of 1 at the center and its tip 11 away, the long sides "meet at infinity" and have no intersection, and the diameters through two points at the limit that are 0.45 apart are "equal". A narrower margin would mend those, but would misclass lines that are made from points nearer than the present 6. To have both, each line would have to carry its own error bound.
 - **Should a line be refused when rounding decides its far end?** Two close points far from the center fix a line near themselves, but not where it ends on the other side, so its class and its picture there can be wrong. The spec only refuses points, and a board's far edges are such lines, so they're accepted. README.md gives the bound. Bisectors and perpendiculars share the trouble, and aren't made vertical as other lines are: the bisector of (3, 0.0001) and (3.0002, 0.0001) in the half-plane is a semicircle. And beyond about 10, points that were in line with the center can give an arc once they've been moved ten times or so.
 - **Should a very wide semicircle draw as vertical?** A line draws as vertical in the half-plane if it shares an end with the top of the disk, by the margin above, so that rounding doesn't bend a vertical one. But so may a semicircle that's over a billion wide, which is then off by up to 2e-9 y² at a height y. The line through (0, 1) and (9e6, 1e8) draws as x = 0.
-- **Should long motions be refused when they nearly cancel?** A combined motion is accurate for the points that would have stayed in range between its parts. For others it still preserves distance, but may put them in the wrong place without warning. Turning about a point and back can move the center by 1e-6 if the point is 12 away, and by 0.16 if it's 18 away. It's accepted, since it's right around that point.
 
 ## Rules that must always hold
 1. Moving two points by the same motion doesn't change the distance between them by more than the tolerance, however many motions it was combined from.
@@ -26,6 +25,7 @@
 - Otherwise a line through two points, or toward an ideal point, is made vertical in the half-plane on the same terms. Very near the rim, points can fit both, and then the center comes first.
 - A line is refused if none of it is within the limit. A circle needs only its center within it, and a radius from 0 to 40.
 - A step or a combination of motions is refused if it moves the center more than 40, since no point would stay in range.
+- Long motions that nearly cancel aren't refused. Their combination is only to be trusted for points that would stay in range all along the way, and README.md bounds the error for others.
 - A motion longer than 20 is refused for a line or an ideal point if rounding would decide where that ends up.
 - Shapes that touch to within rounding meet at one point, which is one entry even if it's too near the rim. Asking where a circle meets itself is refused.
 - A polygon with fewer than three vertices has an area of 0. If its sides cross, each region counts by how often the boundary winds around it.

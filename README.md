@@ -24,7 +24,7 @@ fn main() {
 }
 ```
 
-The curvature is -1, angles are in radians, and y points up. A call whose answer would be out of range, or that has none, fails with a `Refusal`, such as `too_near_rim`. One that only magnifies rounding usually isn't refused, so read the next two sections if your figures reach more than 6 from the center.
+The curvature is -1, angles are in radians, and y points up. A call whose answer would be out of range, or that has none, fails with a `Refusal`, such as `too_near_rim`. One that only magnifies rounding usually isn't refused, so read on from "Accuracy, and traveling far" if your figures reach more than 6 from the center.
 
 | Type | Make one with | Ask it for |
 |-|-|-|
@@ -71,6 +71,26 @@ The picture around the anchor then stays accurate however far you go. But paths 
 
 demo/main.stet walks 10,000 strides over a board of pentagons this way, and prints an SVG of where it ends up. Build it with `stet build demo/main.stet -o tmp/demo`, and run `tmp/demo > tmp/board.svg`.
 
+## How far to trust a combined motion
+**Only trust a combined motion for points that would stay in range all along the way,** if you did its parts in turn. For any other point it still preserves distance, but it can put the point in the wrong place, and nothing is refused. `step(1, 0.7)`, then `step(38, 0.3)`, then the inverse of that, leaves the center 0.45 from where it should be, though moving it by each in turn is refused.
+
+If you combine `n` motions, in any grouping, and a point would be at most `r` from the center before and after each of them, it lands within
+
+    n · (1e-12 + 1e-15 · cosh(r))
+
+of the right place. Once that's over 1, don't trust the place at all. `r` is at most the point's own distance from the center, plus the largest `displacement()` of the first motion, the first two combined, and so on.
+
+| `r` | 15 | 20 | 25 | 30 | 35 |
+|-|-|-|-|-|-|
+| The error for each motion | 1.7e-9 | 2.5e-7 | 3.7e-5 | 0.0054 | 0.8 |
+
+A motion can be longer than it looks. A turn about a point that's 18 away can carry the center out to 36, so turning there and back can move it by 0.16.
+
+**So don't keep each node's placement from the root of a deep tree,** though one is accepted out to 40. To draw a node that's 30 deep, you'd combine its placement with a view that undoes most of it, and `r` would be 30 even for a node in the middle of the screen. Instead:
+- Keep each node's placement relative to its parent, and anchor a `View` at the node that's nearest to the focus, as above.
+- To place one node relative to another, combine only the motions on the path between them.
+- If you can't tell whether a point stays in range, move it by each motion in turn, which is refused if it doesn't.
+
 ## How far to trust a line
 A line is always within the tolerance of the two points that it was made from, and of the way between them. Beyond them their rounding is magnified, and its class and its picture both go by its ends. For points that are `r` and `s` from the center and `d` apart, an end can be off in the disk by
 
@@ -110,4 +130,4 @@ A motion magnifies an end's error too, by up to `e^displacement`, and one motion
 A failure of either would be a panic.
 
 ## What's only tested
-The values themselves are tested on random figures: that motions preserve distance, that conversions come back to the same point, that distances, angles, areas and intersections are right, that strokes follow their lines in the disk and the half-plane, that an SVG path draws each one where it is, that a line's ends and class are as good as "How far to trust a line" says, and that a recentered view stays accurate. Most of those figures go out to the limit, or as near as their size allows. The references are a separate distance formula, the textbook matrices, and figures whose answers are known.
+The values themselves are tested on random figures: that motions preserve distance, that conversions come back to the same point, that distances, angles, areas and intersections are right, that strokes follow their lines in the disk and the half-plane, that an SVG path draws each one where it is, that combined motions and a line's ends and class are as good as their "How far to trust" sections say, and that a recentered view stays accurate. Most of those figures go out to the limit, or as near as their size allows. The references are a separate distance formula, the textbook matrices, and figures whose answers are known.
