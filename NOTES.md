@@ -1,11 +1,7 @@
 # Notes
 
 ## Open questions about the spec
-- **How near the rim is too near?** The spec gives no number. A point is refused if it's more than 20 from the center, which is within about 4e-9 of the disk's rim. That's as far as 64-bit floats can place a point to within 1e-6, which is taken as the spec's "tolerance".
-- **Should Klein coordinates be refused sooner?** They're refused beyond 10 from the center, where they're as crowded as the disk's are at 20. But from about 5 on, a point that comes back from them may not pass `coincides_with`, though it's within 1e-6. Refusing those would halve their range, so they're accepted.
-- **When do two rounded lines share an end?** The spec gives no margin. Two ends count as one if they're within a billionth of the smaller line's width in the disk, or too close for rounding to tell apart. So lines that cross at less than about 1e-4 radians (3e-3 at the limit), or pass that close, may be classed as meeting at infinity. A motion magnifies part of the rim, so a pair whose ends are close but not identical can change its class when it's moved. Is the margin too wide? It affects ordinary figures: in a triangle with a base of 1 at the center and its tip 11 away, the long sides "meet at infinity" and have no intersection, and the diameters through two points at the limit that are 0.45 apart are "equal". A narrower margin would mend those, but would misclass lines that are made from points nearer than the present 6. To have both, each line would have to carry its own error bound.
-- **Should a line be refused when rounding decides its far end?** Two close points far from the center fix a line near themselves, but not where it ends on the other side, so its class and its picture there can be wrong. The spec only refuses points, and a board's far edges are such lines, so they're accepted. README.md gives the bound. Bisectors and perpendiculars share the trouble, and aren't made vertical as other lines are: the bisector of (3, 0.0001) and (3.0002, 0.0001) in the half-plane is a semicircle. And beyond about 10, points that were in line with the center can give an arc once they've been moved ten times or so.
-- **Should a very wide semicircle draw as vertical?** A line draws as vertical in the half-plane if it shares an end with the top of the disk, by the margin above, so that rounding doesn't bend a vertical one. But so may a semicircle that's over a billion wide, which is then off by up to 2e-9 y² at a height y. The line through (0, 1) and (9e6, 1e8) draws as x = 0.
+None.
 
 ## Rules that must always hold
 1. Moving two points by the same motion doesn't change the distance between them by more than the tolerance, however many motions it was combined from.
@@ -18,11 +14,15 @@
 8. A meeting point is never left out without my being told. One that's too near the rim has an entry that says so.
 
 ## Other rules
-- Any point can be converted to Klein coordinates, even one that's too far out to come back.
+- A point is too near the rim if it's more than 20 from the center, and the spec's "tolerance" is 1e-6.
+- Klein coordinates are accepted out to 10 from the center, though from about 5 on, a point that comes back from them may not pass `coincides_with`. Any point can be converted to them, even one that's too far out to come back.
 - The half-plane has the center at (0, 1), and the top of the disk at infinity.
 - Points that coincide give no line, bisector, placement or angle, and are refused as `same_point`.
 - A line that's made from points goes exactly through the center if an operation or two's rounding in those points could be all that makes it miss. That includes bisectors, and perpendiculars, whose base line is taken as exact.
 - Otherwise a line through two points, or toward an ideal point, is made vertical in the half-plane on the same terms. Very near the rim, points can fit both, and then the center comes first.
+- Two ends count as one if they're within a billionth of the smaller line's width in the disk, or too close for rounding to tell apart. So lines that cross at less than about 1e-4 radians (3e-3 at the limit), or pass that close, may be classed as meeting at infinity or as equal, and a motion can change such a pair's class.
+- A line isn't refused when rounding decides its far end, though its class and its picture there can be wrong. Bisectors and perpendiculars aren't made vertical, and beyond about 10, points that were in line with the center can give an arc once they've been moved ten times or so.
+- A line draws as vertical in the half-plane if it shares an end with the top of the disk, by the margin for ends. So may a semicircle that's over a billion wide.
 - A line is refused if none of it is within the limit. A circle needs only its center within it, and a radius from 0 to 40.
 - A step or a combination of motions is refused if it moves the center more than 40, since no point would stay in range.
 - Long motions that nearly cancel aren't refused. Their combination is only to be trusted for points that would stay in range all along the way, and README.md bounds the error for others.

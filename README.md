@@ -111,6 +111,8 @@ Bisectors and perpendiculars of far points have uncertain far ends too. Nothing 
 
 Because close ends count as one, lines that cross at less than about 1e-4 radians may be classed as meeting at infinity, or as equal, and then have no `intersection`. That's so for two lines that start a unit apart at the center, and cross 11 away. Move such lines so that the crossing is near the center, or make them there.
 
+In the half-plane, a semicircle that's over a billion wide may draw as a vertical line at its nearer foot, since its other end can't be told from the top of the disk. The picture is then off sideways by up to `2e-9 · y²` at a height `y`, which is a fifth of the height at 1e8. The line through (0, 1) and (9e6, 1e8) draws as x = 0. If you draw that high, draw a `Segment` between two of the line's points, or recenter first.
+
 A motion magnifies an end's error too, by up to `e^displacement`, and one motion after another can compound that. So move the original line by a combined motion, and don't keep moving the result. Ends that are identical stay identical.
 
 ## What's proved

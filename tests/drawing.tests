@@ -251,6 +251,14 @@ test "a semicircle is drawn as vertical only if it's a billion wide" {
   expect Line.between(wider, foot).to_half_plane() == :vertical(0.0)
 }
 
+test "a segment of a semicircle that draws as vertical is still an arc" {
+  (from, to) = (Point.from_half_plane(0.0, 1.0), Point.from_half_plane(9e6, 1e8))
+  expect Line.through(from, to).to_half_plane() is :vertical(x) and x.is_near(0.0, 1e-6)
+  expect Segment { from, to }.to_half_plane() is :arc(arc)
+    and arc.to.x.is_near(9e6, 1.0)
+    and arc.radius > 5e8
+}
+
 test "a line that ends at the top of the disk is vertical in the half-plane" {
   line = Line.through(Point.from_half_plane(3.0, 1.0), Point.from_half_plane(3.0, 2.0))
   expect each(line, line.reversed()).to_half_plane() is :vertical(x) and x.is_near(3.0, 1e-13)
