@@ -1,7 +1,7 @@
 # Notes
 
 ## Open questions about the spec
-None.
+- **May two circles' meeting points change, to be more accurate?** Those that are all in range stay exactly as they were, as the owner asked. For large circles with close, far centers, they're on both circles, but can be well along them from the true crossing. The circles of radius 15 around (15, 2) and 14 around (14, 2 + 1e-9), in polar coordinates, cross at the center, but the point that's returned is 0.15 from it. With 2 + 1e-11 they touch to within rounding, at a point that's 4.3 from it. The way that's used when an entry is too near the rim is within 1e-4 for both, but it would change other answers' last digits.
 
 ## Rules that must always hold
 1. Moving two points by the same motion doesn't change the distance between them by more than the tolerance, however many motions it was combined from.
@@ -27,7 +27,8 @@ None.
 - A step or a combination of motions is refused if it moves the center more than 40, since no point would stay in range.
 - Long motions that nearly cancel aren't refused. Their combination is only to be trusted for points that would stay in range all along the way, and README.md bounds the error for others.
 - A motion longer than 20 is refused for a line or an ideal point if rounding would decide where that ends up.
-- Shapes that touch to within rounding meet at one point, which is one entry even if it's too near the rim. Asking where a circle meets itself is refused.
+- Shapes that touch to within rounding meet at one point, which is one entry even if it's too near the rim. If two circles touch like that out of range, but stay that close and cross in range, the entry is that crossing.
+- Asking where a circle meets itself is refused.
 - A polygon with fewer than three vertices has an area of 0. If its sides cross, each region counts by how often the boundary winds around it.
 - A line within 1e-6 of the center draws as straight, and so does any segment whose arc would turn by less than 2e-6 radians.
 - An SVG path joins a stroke to the one before if they're within 1e-6 in the picture (times y, above 1 in the half-plane), and otherwise lifts the pen.

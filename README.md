@@ -50,6 +50,8 @@ for meeting in Circle(Point.polar(15.0, 0.0), 10.0).intersections_with_line(axis
 }
 ```
 
+Large circles whose centers are close together cross at a very shallow angle, which magnifies rounding. A point that's returned is on both circles, but it can be off along them by three times the tolerance of the farthest center or meeting point, divided by the sine of that angle. If the other entry is `:too_near_rim`, it's just the point's own tolerance divided by that sine, and a point is only reported as too near the rim if that much could take it over the limit.
+
 ## Accuracy, and traveling far
 Points can be up to 20 from the center. One operation's rounding moves a point by at most `point.tolerance()`, which is 1e-12 near the center, 5e-11 at a distance of 10, and 1e-6 at the limit. That goes by the farthest point that's involved, so a point that you bring in from far away keeps the error that it had there. A question that's sensitive in itself magnifies that, as when lines cross at a shallow angle, or a line is extended far beyond two close points.
 
@@ -122,6 +124,7 @@ A motion magnifies an end's error too, by up to `e^displacement`, and one motion
 - **What follows from a class.** Lines have a crossing angle exactly when they're classed as crossing, and a shared end exactly when they're classed as meeting at infinity. `intersection` returns none exactly when they aren't classed as crossing.
 - **Lines.** If two points give a line or a bisector, they give the same one reversed in the other order.
 - **Straight lines.** These draw in the disk as straight: a line whose ends are opposite to within 1e-7, a line through two points whose hyperboloid coordinates are exactly in line with the center (as when one is the center), a line from the center toward an ideal point, and a segment to or from the center. The other ways to make a line through the center are only tested, and so is that any other line is an arc.
+- **Circles.** Asking where a circle meets a line is never refused, and asking where it meets a circle is only refused if their centers coincide and their radii are within 1e-6. There are at most two entries. There's at least one if the line comes within the radius, or if the centers' distance is from the radii's difference to their sum, and there are two if that's so with more than 1e-6 to spare. These go by `distance_to`, whose answers are only tested. So is where each point is, their order, that a point in range isn't reported as too near the rim, and that shapes which are apart give none.
 - **Areas.** Fewer than three vertices have an area of 0. Other areas are only tested.
 - **Views.** A refused call leaves a `View` as it was, and its `focus` is always the center moved by the inverse of its `motion`. `move` is accepted exactly when the combined motion and that focus are in range. `recenter` changes to the nearest neighbor if that's nearer than the anchor by more than 1e-6, and otherwise changes nothing. These go by `then`, `moved` and `displacement`, whose answers are only tested.
 

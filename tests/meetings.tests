@@ -139,15 +139,20 @@ test "circles that are within rounding of touching out of range give their cross
     and true_distance(point, Point.center()) <= 0.01
 }
 
-// Returns how far from a point two circles through it may be found to meet, as README.md gives it.
-fn meeting_error(point: Point, a: Point, b: Point) -> F64 {
+// Returns how far from a point two circles through it may be found to meet, if rounding can move
+// them by this much.
+fn meeting_error(point: Point, a: Point, b: Point, rounding: F64) -> F64 {
   (to_a, to_b, apart) = (true_distance(point, a), true_distance(point, b), true_distance(a, b))
 
   // These are the half-angle formulas for the angle at the point, which the circles cross at.
   sin_part = ((apart + to_a - to_b) / 2.0).sinh() * ((apart - to_a + to_b) / 2.0).sinh()
   cos_part = ((to_a + to_b + apart) / 2.0).sinh() * ((to_a + to_b - apart) / 2.0).sinh()
   sin = 2.0 * max(sin_part * cos_part, 0.0).sqrt() / (to_a.sinh() * to_b.sinh())
-  2.0 * (point.tolerance() / sin / 2.0).asinh()
+  2.0 * (rounding / sin / 2.0).asinh()
+}
+
+fn has_point_near(found: [Meeting], point: Point, error: F64) -> Bool {
+  found.any(meeting => meeting is :point(near) and true_distance(near, point) <= error)
 }
 
 test "a meeting point in range is found, however close and far the centers are" (seed: u32) {
@@ -157,16 +162,28 @@ test "a meeting point in range is found, however close and far the centers are" 
     b = a.toward(any_neighbor(edit rng, a), 10.0.pow(between(edit rng, -6.0, 0.0)))
     point = any_point(edit rng)
     if true_distance(a, b) <= 2.0 * tolerance_of([a, b]) { continue }
-    error = meeting_error(point, a, b)
+    error = meeting_error(point, a, b, point.tolerance())
     if not (true_distance(Point.center(), point) + error < max_radius) { continue }
 
     found = circle_through(point, a).intersections_with_circle(circle_through(point, b))
-    expect found.any(meeting => meeting is :point(_))
+    expect has_point_near(
+      found,
+      point,
+      meeting_error(point, a, b, 3.0 * tolerance_of([a, b, point])),
+    )
     if found.has(:too_near_rim) {
-      expect found.any(meeting => meeting is :point(near) and true_distance(near, point) <= error)
+      expect has_point_near(found, point, error)
       refused_count += 1
     }
   }
 
   expect refused_count > 0
+}
+
+// The owner asked for these not to change. A second look would put the inner one at the center.
+test "meeting points that are both in range keep their exact values" {
+  outer = Point.from_hyperboloid(-583743.5767523356, 1271483.3230107785)
+  inner = Point.from_hyperboloid(0.13074812533770902, 0.07202288242718781)
+  expect circle_at(15.0, 2.0, 15.0).intersections_with_circle(circle_at(14.0, 2.0 + 1e-9, 14.0))
+    == [:point(outer), :point(inner)]
 }
