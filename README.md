@@ -50,7 +50,7 @@ for meeting in Circle(Point.polar(15.0, 0.0), 10.0).intersections_with_line(axis
 }
 ```
 
-Large circles whose centers are close together cross at a very shallow angle, which magnifies rounding. A point that's returned is on both circles, but it can be off along them by three times the tolerance of the farthest center or meeting point, divided by the sine of that angle. If the other entry is `:too_near_rim`, it's just the point's own tolerance divided by that sine, and a point is only reported as too near the rim if that much could take it over the limit.
+Large circles whose centers are close together cross at a very shallow angle, which magnifies rounding. A point that's returned is on both circles to within rounding, but it can be off along them by three times the tolerance of the farthest center or meeting point, divided by the sine of that angle. If the other entry is `:too_near_rim`, it's just the point's own tolerance divided by that sine, and a point is only reported as too near the rim if that much could take it over the limit.
 
 ## Accuracy, and traveling far
 Points can be up to 20 from the center. One operation's rounding moves a point by at most `point.tolerance()`, which is 1e-12 near the center, 5e-11 at a distance of 10, and 1e-6 at the limit. That goes by the farthest point that's involved, so a point that you bring in from far away keeps the error that it had there. A question that's sensitive in itself magnifies that, as when lines cross at a shallow angle, or a line is extended far beyond two close points.
@@ -86,7 +86,7 @@ of the right place. Once that's over 1, don't trust the place at all. `r` is at 
 |-|-|-|-|-|-|
 | The error for each motion | 1.7e-9 | 2.5e-7 | 3.7e-5 | 0.0054 | 0.8 |
 
-A motion can be longer than it looks. A turn about a point that's 18 away can carry the center out to 36, so turning there and back can move it by 0.16.
+A motion can be longer than it looks. A turn about a point that's 18 away can carry the center out to 36, so turning there and back can move it by over 0.2.
 
 **So don't keep each node's placement from the root of a deep tree,** though one is accepted out to 40. To draw a node that's 30 deep, you'd combine its placement with a view that undoes most of it, and `r` would be 30 even for a node in the middle of the screen. Instead:
 - Keep each node's placement relative to its parent, and anchor a `View` at the node that's nearest to the focus, as above.

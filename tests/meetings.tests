@@ -166,11 +166,15 @@ test "a meeting point in range is found, however close and far the centers are" 
     if not (true_distance(Point.center(), point) + error < max_radius) { continue }
 
     found = circle_through(point, a).intersections_with_circle(circle_through(point, b))
-    expect has_point_near(
-      found,
-      point,
-      meeting_error(point, a, b, 3.0 * tolerance_of([a, b, point])),
-    )
+    rounding = 3.0 * tolerance_of([a, b, point])
+    expect has_point_near(found, point, meeting_error(point, a, b, rounding))
+    for meeting in found {
+      :point(common) = meeting else continue
+      margin = 2.0 * tolerance_of([a, b, common])
+      expect true_distance(a, common).is_near(true_distance(a, point), margin)
+      expect true_distance(b, common).is_near(true_distance(b, point), margin)
+    }
+
     if found.has(:too_near_rim) {
       expect has_point_near(found, point, error)
       refused_count += 1
