@@ -1,7 +1,7 @@
 # Notes
 
 ## Open questions about the spec
-- **May two circles' meeting points change, to be more accurate?** Those that are all in range stay exactly as they were, as the owner asked. For large circles with close, far centers, they're on both circles, but can be well along them from the true crossing. The circles of radius 15 around (15, 2) and 14 around (14, 2 + 1e-9), in polar coordinates, cross at the center, but the point that's returned is 0.15 from it. With 2 + 1e-11 they touch to within rounding, at a point that's 4.3 from it. The way that's used when an entry is too near the rim is within 1e-4 for both, but it would change other answers' last digits.
+There are none.
 
 ## Rules that must always hold
 1. Moving two points by the same motion doesn't change the distance between them by more than the tolerance, however many motions it was combined from.
@@ -12,6 +12,8 @@
 6. However far I travel, a view that I keep recentering shows what's around me as accurately as it did at the start.
 7. Where a circle meets a line or another circle, I get every meeting point that's comfortably inside the limit, wherever the other one is.
 8. A meeting point is never left out without my being told. One that's too near the rim has an entry that says so.
+9. A tile has one name and one numbering of its sides, whichever route reaches it and however far it is from home. No two tiles share a name.
+10. The tiles that a view lists fit together with no gap or overlap, and a click inside one finds that tile, as accurately far from home as at home.
 
 ## Other rules
 - A point is too near the rim if it's more than 20 from the center, and the spec's "tolerance" is 1e-6.
@@ -27,9 +29,15 @@
 - A step or a combination of motions is refused if it moves the center more than 40, since no point would stay in range.
 - Long motions that nearly cancel aren't refused. Their combination is only to be trusted for points that would stay in range all along the way, and README.md bounds the error for others.
 - A motion longer than 20 is refused for a line or an ideal point if rounding would decide where that ends up.
-- Shapes that touch to within rounding meet at one point, which is one entry even if it's too near the rim. If two circles touch like that out of range, but stay that close and cross in range, the entry is that crossing.
+- Shapes that touch to within rounding meet at one point, which is one entry even if it's too near the rim. Two circles can stay that close for a long way, and cross at places that can be told apart. Then the entry is the crossing that's nearer to the center.
 - Asking where a circle meets itself is refused.
 - A polygon with fewer than three vertices has an area of 0. If its sides cross, each region counts by how often the boundary winds around it.
 - A line within 1e-6 of the center draws as straight, and so does any segment whose arc would turn by less than 2e-6 radians.
 - An SVG path joins a stroke to the one before if they're within 1e-6 in the picture (times y, above 1 in the half-plane), and otherwise lifts the pen.
 - A view refuses a move that would leave its anchor more than 20 from the screen's center. On a tie between anchors, it keeps the one that it has.
+- A board has p-sided tiles, q at each corner. It's refused unless both are from 3 to 12, and (p − 2)(q − 2) is over 4.
+- On every tile but home, side 0 leads one step nearer to home.
+- A tile's name is the same in every run, and has only one spelling. It says which board it's from, so a board with another p or q refuses the name, as it does the tile.
+- The same two tiles always give the same route, though it needn't be the reverse of the route back.
+- Listing the tiles within n steps is refused if n is negative, or there'd be over a million. Listing those within a radius is refused unless it's from 0 to 10.
+- A board's view is anchored to the tile that it stands on. So it looks at a point in that tile's coordinates, and refuses a move that would leave that tile more than 20 from the screen's center. It stays on its tile while the screen's center is on a side or a corner.
