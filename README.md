@@ -50,7 +50,9 @@ for meeting in Circle(Point.polar(15.0, 0.0), 10.0).intersections_with_line(axis
 }
 ```
 
-Large circles whose centers are close together cross at a very shallow angle, which magnifies rounding. A point that's returned is on both circles to within rounding, but it can be off along them by three times the tolerance of the farthest center or meeting point, divided by the sine of that angle. If the other entry is `:too_near_rim`, it's just the point's own tolerance divided by that sine, and a point is only reported as too near the rim if that much could take it over the limit.
+Where two circles cross, a point that's returned is on both to within its own tolerance. Large circles whose centers are close together cross at a very shallow angle, so the point can be off along them by that tolerance divided by the sine of the angle. A point is only reported as too near the rim if that much could take it over the limit.
+
+Two circles touch if they're within their centers' tolerance of doing so. Large ones can stay that close for a long way, and cross at places that can be told apart. Their one entry is then the crossing that's nearer to the center.
 
 ## Accuracy, and traveling far
 Points can be up to 20 from the center. One operation's rounding moves a point by at most `point.tolerance()`, which is 1e-12 near the center, 5e-11 at a distance of 10, and 1e-6 at the limit. That goes by the farthest point that's involved, so a point that you bring in from far away keeps the error that it had there. A question that's sensitive in itself magnifies that, as when lines cross at a shallow angle, or a line is extended far beyond two close points.

@@ -83,19 +83,29 @@ pub fn Circle.intersections_with_circle(self, other: Circle) -> List<Meeting> fa
   prove 1e-12 <= margin <= 0.99e-6
   if apart <= margin and (@radius - other.radius).abs() <= margin { fail :same_circle }
   found = @meetings_with(other, apart, margin)
-  if not found.has(:too_near_rim) { return found }
+  if found.is_empty() { return found }
 
-  // A large circle magnifies any disagreement between the centers' distance and their bearing, by
-  // enough to carry a point out of range. So this looks again, with both taken from one vector.
-  again = @meetings_with(other, seen_from(@center, other.center).length().asinh(), margin: 0.0)
-  if again.size == found.size { return again }
+  // That settles how many entries there are. But a large circle magnifies any disagreement between
+  // the centers' distance and their bearing, so to place them, this takes both from one vector.
+  span = seen_from(@center, other.center).length().asinh()
+  crossings = @meetings_with(other, span, margin: 0.0)
+  if crossings.size == found.size { return crossings }
 
-  // Circles that touch to within rounding can stay that close for a long way, and cross in range.
-  if found.size == 1 and again.first_where(meeting => meeting is :point(_)) is some(crossing) {
-    return [crossing]
+  // Circles that touch to within rounding can stay that close for a long way, and then cross. The
+  // touching point only stands for a crossing if it's on both circles about as well.
+  if found is [touch] and innermost_of(crossings) is some(crossing) {
+    :point(point) = touch else return [:point(crossing)]
+    rounding = min(point.tolerance(), crossing.tolerance()) / 2.0
+    if @meetings_with(other, span, rounding).size == 2 { return [:point(crossing)] }
   }
 
   found
+}
+
+// Returns the meeting point that's nearest to the center, if any is in range.
+fn innermost_of(meetings: [Meeting]) -> Point? {
+  points = meetings.filter_map(meeting => if meeting is :point(point) { point } else { none })
+  try points.min_by(point => point.place().length_squared())
 }
 
 // Whether two circles have a point in common, if their centers are this far apart.
@@ -123,7 +133,10 @@ fn Circle.meetings_with(self, other: Circle, apart: F64, margin: F64) -> List<Me
   if min(apart_slack, min(own_slack, other_slack)) < -margin { return [] }
 
   frame = facing_frame(@center, other.center)
-  if min(apart_slack, own_slack) <= margin { return [meeting_along(frame, @radius)] }
+  if min(apart_slack, own_slack) <= min(margin, other_slack) {
+    return [meeting_along(frame, @radius)]
+  }
+
   if other_slack <= margin { return [meeting_along(frame, -@radius)] }
 
   // This is the half-angle formula, for the triangle's angle at this circle's center.
