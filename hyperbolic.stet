@@ -7,7 +7,7 @@ pub module
 
 must only panic explicitly
 
-import math { tau }
+import math { pi, tau }
 import vectors { Vec2, Vec3, vec2, vec3 }
 
 part src/points
@@ -19,6 +19,7 @@ part src/relations
 part src/circles
 part src/drawing
 part src/view
+part src/boards
 part proofs/bounds
 
 // No point is farther than this from the center. Coordinates grow exponentially with the distance,
@@ -37,6 +38,7 @@ pub type Refusal =
   | same_point
   | negative_radius
   | same_circle
+  | no_such_board
 
 Refusal is Shown {
   fn text(self) -> Text {
@@ -47,6 +49,7 @@ Refusal is Shown {
       :same_point => "the points are too close together to give a direction"
       :negative_radius => "a circle's radius is negative"
       :same_circle => "the circles are the same, so they meet everywhere"
+      :no_such_board => "p and q have to be from 3 to 12, with (p - 2)(q - 2) over 4"
     }
   }
 }

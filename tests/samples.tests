@@ -120,3 +120,15 @@ pub fn tolerance_of(points: [Point]) -> F64 {
 pub fn is_same_point(actual: Point, expected: Point, involved: [Point] = []) -> Bool {
   true_distance(actual, expected) <= max(tolerance_of([actual, expected]), tolerance_of(involved))
 }
+
+// Returns the p and q of every board.
+pub fn all_shapes() -> List<(Int, Int)> {
+  var shapes = List<(Int, Int)>()
+  for p in 3..=12 {
+    for q in 3..=12 {
+      if 2 * (p + q) < p * q { shapes.push((p, q)) }
+    }
+  }
+
+  shapes
+}
