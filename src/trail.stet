@@ -1,0 +1,70 @@
+// A stack that's cheap to copy however long it is, since copies share all but their latest items.
+//
+// A list of the tiles around a far one would otherwise hold the whole way home once for each. A
+// linked list would share it too, but comparing a long one would use up the call stack.
+
+must only panic explicitly
+
+const block_size = 32
+
+// A full block of items, or two runs of the same size.
+type Run = block(List<u16>) | pair(Frozen<Run>, Frozen<Run>)
+
+// The layout depends only on the size, so trails are equal exactly when their items are.
+pub type Trail {
+  pub readonly size: Size = 0,
+  earlier: List<Frozen<Run>> = [],  // There's a run for each 1 in the count of blocks, in binary.
+  latest: List<u16> = [],           // This is only empty if the whole trail is.
+}
+
+Trail is Equal
+
+pub fn Trail.new() -> Trail { Trail {} }
+
+pub fn Trail.last(self) -> u16? { try @latest.last() }
+
+pub fn Trail.push(edit self, item: u16) {
+  if @latest.size == block_size {
+    var run = Frozen.of(Run.block(replace(edit @latest, []))), count = @size / block_size
+    while count % 2 == 0 and @earlier.pop() is some(previous) {
+      run = Frozen.of(Run.pair(previous, run))
+      count /= 2
+    }
+
+    @earlier.push(run)
+  }
+
+  @latest.push(item)
+  @size += 1
+}
+
+pub fn Trail.pop(edit self) -> u16? {
+  item = try @latest.pop()
+  @size -= 1
+  while @latest.is_empty() and @earlier.pop() is some(run) {
+    match run {
+      :block(items) => @latest = items
+      :pair(first, second) => @earlier.extend([first, second])
+    }
+  }
+
+  item
+}
+
+// Returns the items, oldest first.
+pub fn Trail.items(self) -> List<u16> {
+  var items = List<u16>()
+  for run in @earlier { run.value.add_to(edit items) }
+  items + @latest
+}
+
+// This only recurses as deep as the logarithm of the run's size.
+fn Run.add_to(self, edit items: List<u16>) {
+  match self {
+    :block(block) => items.extend(block)
+    :pair(first, second) => {
+      first.value.add_to(edit items)
+      second.value.add_to(edit items)
+    }
+  }
+}
