@@ -9,6 +9,7 @@ must only panic explicitly
 
 import math { pi, tau }
 import vectors { Vec2, Vec3, vec2, vec3 }
+import ./src/trail { Trail }
 
 part src/points
 part src/models
@@ -20,6 +21,8 @@ part src/circles
 part src/drawing
 part src/view
 part src/boards
+part src/tiles
+part src/rings
 part proofs/bounds
 
 // No point is farther than this from the center. Coordinates grow exponentially with the distance,
@@ -39,6 +42,8 @@ pub type Refusal =
   | negative_radius
   | same_circle
   | no_such_board
+  | no_such_side
+  | other_board
 
 Refusal is Shown {
   fn text(self) -> Text {
@@ -50,6 +55,8 @@ Refusal is Shown {
       :negative_radius => "a circle's radius is negative"
       :same_circle => "the circles are the same, so they meet everywhere"
       :no_such_board => "p and q have to be from 3 to 12, with (p - 2)(q - 2) over 4"
+      :no_such_side => "a tile's sides are numbered from 0 to p - 1"
+      :other_board => "the tile is from a board with another p or q"
     }
   }
 }

@@ -7,9 +7,14 @@ type Degree = Int where 3 <= it <= 12
 
 // The plane, tiled by regular p-sided tiles with q at each corner. It never changes, and doesn't
 // record which tiles have been visited.
-pub type Board { pub readonly p: Degree, pub readonly q: Degree, corners: List<Point> }
+pub type Board {
+  pub readonly p: Degree,
+  pub readonly q: Degree,
+  corners: List<Point>,
+  slides: List<Motion>,  // For each side, this slides the center to that of the neighbor there.
+}
   claim (@p - 2) * (@q - 2) > 4
-  claim @corners.size == @p
+  claim @corners.size == @p and @slides.size == @p
 
 pub fn Board.new(p: Int, q: Int) -> Board fails Refusal {
   claim succeeds == (3 <= p <= 12 and 3 <= q <= 12 and (p - 2) * (q - 2) > 4)
@@ -20,11 +25,15 @@ pub fn Board.new(p: Int, q: Int) -> Board fails Refusal {
   // A tile's center, a corner and the middle of a side make a right triangle with these angles.
   (at_center, at_corner) = (pi / F64(p), pi / F64(q))
   to_corner = (1.0 / (at_center.tan() * at_corner.tan())).acosh()
-  corners = List.filled_by(p, i => Point.polar(to_corner, F64(2 * i - 1) * at_center)) catch _ {
+  to_side = (at_corner.cos() / at_center.sin()).acosh()
+  (Board {
+    p,
+    q,
+    corners: List.filled_by(p, i => Point.polar(to_corner, F64(2 * i - 1) * at_center)),
+    slides: List.filled_by(p, i => Motion.step(2.0 * to_side, F64(2 * i) * at_center)),
+  }) catch _ {
     panic("the largest tile is far within the limit")
   }
-
-  Board { p, q, corners }
 }
 
 // Returns the corners of any tile, in its own coordinates. Side i runs from corner i to the next.
@@ -32,4 +41,12 @@ pub fn Board.corners(self) -> List<Point> {
   claim result.size == @p
 
   @corners
+}
+
+// Returns the motion from a neighbor's coordinates to those of the tile that it's entered from.
+fn Board.placement(self, left_by: Int, entered_by: Int) -> Motion {
+  require 0 <= left_by < @p, 0 <= entered_by < @p
+
+  // The first turn faces the side that's entered backward along the x axis.
+  Motion { ..@slides[left_by], first_turn: -@slides[entered_by].first_turn }
 }

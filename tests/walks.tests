@@ -1,0 +1,47 @@
+// Walks over a board, for the tests.
+
+import hyperbolic { Board, Crossing, Tile }
+import random { Rng }
+
+// Leaves a tile by the side that's this far counterclockwise from the one that it was entered by.
+pub fn turn(board: Board, at: Crossing, amount: Int) -> Crossing {
+  board.cross(at.tile, (at.entered_by + amount) % board.p)
+}
+
+// A walk that always bears one way follows a seam, where neighbors' ways from home have nothing in
+// common. Those are the hardest crossings, and a random walk almost never meets one.
+pub type Bearing = left | right | random
+
+// Returns the sides of a walk from home that gets a step farther with each one.
+pub fn outward_sides(edit rng: Rng, board: Board, bearing: Bearing, steps: Int) -> List<Int> {
+  var sides = List<Int>(), tile = board.home()
+  while sides.size < steps {
+    var choices = List.filled_by(board.p, side => side)
+    match bearing {
+      :left => choices.reverse()
+      :right => {}
+      :random => rng.shuffle(edit choices)
+    }
+
+    // Side 0 leads toward home, so a tile that's entered by it is farther out.
+    side = choices.first_where(side => {
+      (side > 0 or sides.is_empty()) and board.cross(tile, side).entered_by == 0
+    }) else panic("every tile has a way outward")
+
+    sides.push(side)
+    tile = board.cross(tile, side).tile
+  }
+
+  sides
+}
+
+pub fn follow(board: Board, from: Tile, sides: [Int]) -> Tile {
+  var tile = from
+  for side in sides { tile = board.cross(tile, side).tile }
+  tile
+}
+
+// Returns a tile that's this many steps from home.
+pub fn any_tile(edit rng: Rng, board: Board, steps: Int, bearing: Bearing = :random) -> Tile {
+  follow(board, board.home(), outward_sides(edit rng, board, bearing, steps))
+}
