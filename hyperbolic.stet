@@ -43,6 +43,7 @@ pub type Refusal =
   | same_circle
   | no_such_board
   | no_such_side
+  | no_such_tile
   | other_board
 
 Refusal is Shown {
@@ -56,6 +57,7 @@ Refusal is Shown {
       :same_circle => "the circles are the same, so they meet everywhere"
       :no_such_board => "p and q have to be from 3 to 12, with (p - 2)(q - 2) over 4"
       :no_such_side => "a tile's sides are numbered from 0 to p - 1"
+      :no_such_tile => "that isn't the name of a tile of this board"
       :other_board => "the tile is from a board with another p or q"
     }
   }

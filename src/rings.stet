@@ -69,6 +69,8 @@ fn Fan.step(self, side: Nibble) -> Step {
   }
 }
 
+fn Tile.steps(self) -> List<Step> { @trail.items().map(packed => Step.unpack(packed)) }
+
 fn Tile.arrival(self) -> Step? { Step.unpack(try @trail.last()) }
 
 fn Tile.fan(self) -> Fan { Fan.after(@arrival(), @p, @q) }

@@ -8,6 +8,12 @@ pub type Tile { p: Degree, q: Degree, trail: Trail }
 
 Tile is Equal
 
+Tile is Shown {
+  fn text(self) -> Text { @name() }
+}
+
+const side_digits = "0123456789ab"
+
 // What's across a side of a tile.
 pub data Crossing {
   tile: Tile,
@@ -17,6 +23,31 @@ pub data Crossing {
 
 // Returns the tile that's centered on the center.
 pub fn Board.home(self) -> Tile { Tile { p: @p, q: @q, trail: Trail() } }
+
+// Returns a name such as "7,3:043". After p and q, it has a hex digit for each side that's crossed
+// on the way from home.
+pub fn Tile.name(self) -> Text {
+  var name = name_prefix(@p, @q)
+  for step in @steps() { name.add(step.side.hex(1)) }
+  name
+}
+
+// Only the very text that Tile.name gives is accepted, so that names can be compared as tiles are.
+pub fn Board.tile_named(self, name: Str) -> Tile fails Refusal {
+  claim if succeeds { @has(result) }
+
+  digits = name.strip_prefix(name_prefix(@p, @q)) else fail :no_such_tile
+  var tile = @home()
+  for digit in digits.bytes {
+    side = side_digits.find(digit) else fail :no_such_tile
+    if not tile.fan().has_child(side) { fail :no_such_tile }
+    tile.go_to_child(side)
+  }
+
+  tile
+}
+
+fn name_prefix(p: Degree, q: Degree) -> Text { "{p},{q}:" }
 
 pub fn Board.cross(self, tile: Tile, side: Int) -> Crossing fails Refusal {
   claim succeeds == (@has(tile) and 0 <= side < @p)
