@@ -23,6 +23,7 @@ part src/view
 part src/boards
 part src/tiles
 part src/rings
+part src/steps
 part proofs/bounds
 
 // No point is farther than this from the center. Coordinates grow exponentially with the distance,

@@ -45,3 +45,20 @@ pub fn follow(board: Board, from: Tile, sides: [Int]) -> Tile {
 pub fn any_tile(edit rng: Rng, board: Board, steps: Int, bearing: Bearing = :random) -> Tile {
   follow(board, board.home(), outward_sides(edit rng, board, bearing, steps))
 }
+
+// Searches breadth first, a whole ring at a time, until it has at least this many tiles. It returns
+// how many steps away each one is.
+pub fn search_from(board: Board, start: Tile, count: Int) -> Map<Tile, Int> {
+  var found = Map.of_pairs([(start, 0)]), steps = 0
+  while found.size < count {
+    for tile in found.filter_map((tile, own) => if own == steps { tile } else { none }) {
+      for side in 0..board.p {
+        _ = found.get_or_insert(board.cross(tile, side).tile, steps + 1)
+      }
+    }
+
+    steps += 1
+  }
+
+  found
+}

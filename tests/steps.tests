@@ -1,0 +1,60 @@
+import hyperbolic { Board, Tile }
+import random
+import ./samples { all_shapes }
+import ./walks { Bearing, any_tile, follow, search_from, turn }
+
+test "a long zigzag has a route of half its length" {
+  set_time_limit(120s)
+  board = Board(7, 3)
+  var at = board.cross(board.home(), 0)
+  for _ in 0..5000 { at = turn(board, turn(board, at, 2), 3) }
+
+  expect board.steps_between(board.home(), at.tile) == 5002
+  expect board.steps_between(at.tile, board.home()) == 5002
+  route = board.route(board.home(), at.tile)
+  expect route.size == 5002 and follow(board, board.home(), route).name() == at.tile.name()
+  expect follow(board, at.tile, board.route(at.tile, board.home())) == board.home()
+  expect Board(7, 3).tile_named(at.tile.name()) == at.tile
+}
+
+test "steps and routes are as short as a plain search finds, on every board" {
+  set_time_limit(120s)
+  var rng = random.new(1)
+  (steps, bearing) =
+    each<(Int, Bearing)>((0, :random), (3, :random), (40, :left), (40, :right), (64, :random))
+  for (p, q) in all_shapes() {
+    board = Board(p, q)
+    start = any_tile(edit rng, board, steps, bearing)
+    for tile, fewest in search_from(board, start, 200) {
+      expect board.steps_between(start, tile) == fewest
+        and board.steps_between(tile, start) == fewest
+      route = board.route(start, tile)
+      expect route.size == fewest and follow(board, start, route) == tile
+    }
+  }
+}
+
+// Only the true distance is 0 at the goal, and elsewhere is 1 more than at the nearest neighbor.
+test "between far tiles, no neighbor is a shortcut, and the route leads there" (seed: u32) {
+  var rng = random.new(seed)
+  (p, q) = rng.choice(all_shapes()) else panic("there are boards")
+  board = Board(p, q)
+  [from, to] = List.filled_by(
+    2,
+    _ => any_tile(edit rng, board, 1 + rng.below(80), Bearing.all[rng.below(3)]),
+  ) else never
+  steps = board.steps_between(from, to)
+  route = board.route(from, to)
+  expect route.size == steps and follow(board, from, route) == to
+  expect board.steps_between(to, from) == steps and Board(p, q).route(from, to) == route
+
+  onward = List.filled_by(p, side => board.steps_between(board.cross(from, side).tile, to))
+  expect onward.min() == if from == to { 1 } else { steps - 1 }
+}
+
+test "steps and routes refuse another board's tile" {
+  (board, stranger) = (Board(5, 4), Board(5, 5).home())
+  (from, to) = each((board.home(), stranger), (stranger, board.home()), (stranger, stranger))
+  expect board.steps_between(from, to) fails :other_board
+  expect board.route(from, to) fails :other_board
+}
