@@ -46,6 +46,8 @@ pub type Refusal =
   | no_such_side
   | no_such_tile
   | other_board
+  | negative_steps
+  | too_many_tiles
 
 Refusal is Shown {
   fn text(self) -> Text {
@@ -60,6 +62,8 @@ Refusal is Shown {
       :no_such_side => "a tile's sides are numbered from 0 to p - 1"
       :no_such_tile => "that isn't the name of a tile of this board"
       :other_board => "the tile is from a board with another p or q"
+      :negative_steps => "the number of steps is negative"
+      :too_many_tiles => "there are over a million tiles within that many steps"
     }
   }
 }

@@ -47,6 +47,35 @@ pub fn Board.route(self, from: Tile, to: Tile) -> List<Int> fails Refusal {
   sides
 }
 
+// A tile whose children are still to be listed. Its fan and twist are relative to the list's first.
+type Branch { tile: Tile, fan: Fan, twist: Nibble }
+
+// Returns each tile that's at most this many steps from one, with the fewest steps first.
+pub fn Board.tiles_within(self, start: Tile, steps: Int) -> List<Tile> fails Refusal {
+  claim if steps < 0 or not @has(start) { fails }
+  claim if succeeds { 1 <= result.size <= max_listed_tiles and result[0] == start }
+
+  @check_has(start)
+  if steps < 0 { fail :negative_steps }
+
+  // Going down the relative tree reaches each tile once, so there's nothing to look up.
+  var tiles: List<Tile> = [start]
+  var ring: List<Branch> = [Branch { tile: start, fan: @home().fan(), twist: 0 }]
+  for _ in 0..steps {
+    for branch in replace(edit ring, []) {
+      for side in branch.fan.first..=branch.fan.last_child {
+        if tiles.size >= max_listed_tiles { fail :too_many_tiles }
+        var tile = branch.tile
+        twist = tile.go_across((side + branch.twist) % tile.p)
+        tiles.push(tile)
+        ring.push(Branch { tile, fan: Fan.after(branch.fan.step(side), @p, @q), twist })
+      }
+    }
+  }
+
+  tiles
+}
+
 // Returns what a tile would be if the origin were home. It's found by walking from one to the
 // other, by way of the last tile that their ways from home share.
 fn Board.relative_to(self, origin: Tile, tile: Tile) -> Tile {

@@ -58,3 +58,53 @@ test "steps and routes refuse another board's tile" {
   expect board.steps_between(from, to) fails :other_board
   expect board.route(from, to) fails :other_board
 }
+
+test "the rings around a tile are the same size at home and 1,000 steps from it" {
+  (p, q, sizes) = each(
+    (7, 3, [1, 7, 21, 56, 147, 385]),
+    (4, 5, [1, 4, 12, 28, 64, 148]),
+    (3, 7, [1, 3, 6, 12, 18, 30]),
+  )
+  (steps, bearing) = each<(Int, Bearing)>((0, :random), (1000, :random), (1000, :left))
+  var rng = random.new(2)
+  board = Board(p, q)
+  start = any_tile(edit rng, board, steps, bearing)
+  expect board.steps_between(board.home(), start) == steps
+
+  tiles = board.tiles_within(start, 5)
+  expect Set.of(tiles).size == tiles.size
+  expect tiles.map(tile => board.steps_between(start, tile))
+    == List.filled_by(6, ring => List.filled(sizes[ring], ring)).flat_map(ring => ring)
+  for ring in 0..5 {
+    expect board.tiles_within(start, ring).size == sizes[..ring + 1].sum()
+  }
+}
+
+test "the tiles within some steps are those that a plain search finds, on every board" {
+  set_time_limit(120s)
+  var rng = random.new(3)
+  (steps, bearing) = each<(Int, Bearing)>((0, :random), (2, :random), (63, :left), (63, :random))
+  for (p, q) in all_shapes() {
+    board = Board(p, q)
+    start = any_tile(edit rng, board, steps, bearing)
+    expected = search_from(board, start, 500)
+    tiles = board.tiles_within(start, expected.values().max() else 0)
+    expect tiles.size == expected.size and Set.of(tiles) == Set.of(expected.keys())
+    expect tiles.filter_map(tile => expected.get(tile)).is_sorted()
+  }
+}
+
+test "what listing the tiles within some steps refuses" {
+  set_time_limit(120s)
+  board = Board(12, 12)
+  expect board.tiles_within(board.home(), -1) fails :negative_steps
+  expect board.tiles_within(board.home(), each(7, Int.max_value())) fails :too_many_tiles
+  expect board.tiles_within(Board(12, 11).home(), 0) fails :other_board
+}
+
+// No board comes nearer to the limit than these two, which would list 992,265 and 1,022,053.
+test "just under a million tiles are listed, and just over are refused" {
+  set_time_limit(120s)
+  expect Board(8, 6).tiles_within(Board(8, 6).home(), 7).size == 992_265
+  expect Board(4, 11).tiles_within(Board(4, 11).home(), 12) fails :too_many_tiles
+}
