@@ -24,6 +24,7 @@ part src/boards
 part src/tiles
 part src/rings
 part src/steps
+part src/board_view
 part proofs/bounds
 
 // No point is farther than this from the center. Coordinates grow exponentially with the distance,

@@ -5,6 +5,10 @@ part of hyperbolic
 // How many sides a tile has, or how many tiles a corner has.
 type Degree = Int where 3 <= it <= 12
 
+// A point has to be this far past a side in the Klein disk to have left its tile, or rounding might
+// pass one that's on the side back and forth forever. It's under 1e-9 as a distance.
+const side_margin = 1e-11
+
 // The plane, tiled by regular p-sided tiles with q at each corner. It never changes, and doesn't
 // record which tiles have been visited.
 pub type Board {
@@ -12,6 +16,7 @@ pub type Board {
   pub readonly q: Degree,
   corners: List<Point>,
   slides: List<Motion>,  // For each side, this slides the center to that of the neighbor there.
+  side_in_klein: F64,    // This is how far each side is from the center, in the Klein disk.
 }
   claim (@p - 2) * (@q - 2) > 4
   claim @corners.size == @p and @slides.size == @p
@@ -31,6 +36,7 @@ pub fn Board.new(p: Int, q: Int) -> Board fails Refusal {
     q,
     corners: List.filled_by(p, i => Point.polar(to_corner, F64(2 * i - 1) * at_center)),
     slides: List.filled_by(p, i => Motion.step(2.0 * to_side, F64(2 * i) * at_center)),
+    side_in_klein: to_side.tanh(),
   }) catch _ {
     panic("the largest tile is far within the limit")
   }
@@ -49,4 +55,13 @@ fn Board.placement(self, left_by: Int, entered_by: Int) -> Motion {
 
   // The first turn faces the side that's entered backward along the x axis.
   Motion { ..@slides[left_by], first_turn: -@slides[entered_by].first_turn }
+}
+
+// Takes a place in a tile's Klein disk, where the sides are straight. If that's outside the tile,
+// this returns the side that it's farthest past, where the neighbor is nearer to it.
+fn Board.side_passed_by(self, place: Vec2<F64>) -> Int? {
+  claim if result is some(side) { 0 <= side < @p }
+
+  side = try @slides.find_max_by(slide => place.dot(slide.last_turn))
+  if place.dot(@slides[side].last_turn) > @side_in_klein + side_margin { side } else { none }
 }

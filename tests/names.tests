@@ -1,7 +1,7 @@
 import hyperbolic { Board }
 import random
 import ./samples { all_shapes }
-import ./walks { any_tile, follow }
+import ./walks { any_board, any_tile, follow }
 
 // Games save these, so they must never change.
 test "names stay the same from one release to the next" {
@@ -22,8 +22,8 @@ test "names stay the same from one release to the next" {
 
 test "a new board reads a name back as the same tile" (seed: u32) {
   var rng = random.new(seed)
-  (p, q) = rng.choice(all_shapes()) else panic("there are boards")
-  board = Board(p, q)
+  board = any_board(edit rng)
+  (p, q) = (board.p, board.q)
   start = any_tile(edit rng, board, rng.below(200))
   tile = follow(board, start, List.filled_by(30, _ => rng.below(p)))
   expect Board(p, q).tile_named(tile.name()) == tile

@@ -1,7 +1,7 @@
 import hyperbolic { Board, Tile }
 import random
 import ./samples { all_shapes }
-import ./walks { Bearing, any_tile, follow, search_from, turn }
+import ./walks { Bearing, any_board, any_tile, follow, search_from, turn }
 
 test "a long zigzag has a route of half its length" {
   set_time_limit(120s)
@@ -37,8 +37,8 @@ test "steps and routes are as short as a plain search finds, on every board" {
 // Only the true distance is 0 at the goal, and elsewhere is 1 more than at the nearest neighbor.
 test "between far tiles, no neighbor is a shortcut, and the route leads there" (seed: u32) {
   var rng = random.new(seed)
-  (p, q) = rng.choice(all_shapes()) else panic("there are boards")
-  board = Board(p, q)
+  board = any_board(edit rng)
+  (p, q) = (board.p, board.q)
   [from, to] = List.filled_by(
     2,
     _ => any_tile(edit rng, board, 1 + rng.below(80), Bearing.all[rng.below(3)]),

@@ -1,7 +1,13 @@
 // Walks over a board, for the tests.
 
-import hyperbolic { Board, Crossing, Tile }
+import hyperbolic { Board, BoardView, Crossing, Tile }
 import random { Rng }
+import ./samples { all_shapes, any_motion }
+
+pub fn any_board(edit rng: Rng) -> Board {
+  (p, q) = rng.choice(all_shapes()) else panic("there are boards")
+  Board(p, q)
+}
 
 // Leaves a tile by the side that's this far counterclockwise from the one that it was entered by.
 pub fn turn(board: Board, at: Crossing, amount: Int) -> Crossing {
@@ -61,4 +67,11 @@ pub fn search_from(board: Board, start: Tile, count: Int) -> Map<Tile, Int> {
   }
 
   found
+}
+
+pub fn any_view(edit rng: Rng) -> BoardView {
+  board = any_board(edit rng)
+  var view = BoardView(board, any_tile(edit rng, board, rng.below(100)))
+  view.move(any_motion(edit rng, 5.0))
+  view
 }

@@ -1,0 +1,87 @@
+// A view that travels over a board, and finds the tiles on the screen.
+
+part of hyperbolic
+
+// A View whose anchor is always the tile under the screen's center. All of its numbers are relative
+// to that tile, so they're the same however far it is from home. If a call is refused, the view
+// stays as it was.
+pub type BoardView { pub readonly board: Board, pub readonly tile: Tile, view: View }
+  claim @board.has(@tile)
+
+  // The screen's center is in the tile that it stands on.
+  claim @board.side_passed_by(@view.focus.to_klein()) is none
+
+// A point of a board, in the coordinates of the tile that it's in.
+pub data Spot { tile: Tile, point: Point }
+
+// Returns a view that's centered on a tile, with the middle of its side 0 on the positive x axis.
+pub fn BoardView.new(board: Board, tile: Tile) -> BoardView fails Refusal {
+  claim succeeds == board.has(tile)
+
+  board.check_has(tile)
+  settled_view(board, tile, View.new())
+}
+
+// Returns the motion that takes the coordinates of the tile that it stands on to the screen.
+pub fn BoardView.motion(self) -> Motion { @view.motion }
+
+// Returns the point that's at the screen's center, in the coordinates of the tile that it stands
+// on.
+pub fn BoardView.focus(self) -> Point { @view.focus }
+
+// Moves the picture by a motion of the screen. It's refused if the tile that it stood on would go
+// out of range.
+pub fn BoardView.move(edit self, motion: Motion) fails Refusal {
+  claim if fails { identical(self, old self) }
+
+  var view = @view
+  view.move(motion)
+  self = settled_view(@board, @tile, view)
+}
+
+// Slides the picture, so that what was at one point of the screen is at another.
+pub fn BoardView.drag(edit self, from: Point, to: Point) fails Refusal {
+  claim if fails { identical(self, old self) }
+
+  @move(Motion.translation(from, to))
+}
+
+// Slides the picture, so that a point is at the screen's center. The point is in the coordinates of
+// the tile that it stands on.
+pub fn BoardView.look_at(edit self, target: Point) fails Refusal {
+  claim if fails { identical(self, old self) }
+
+  var view = @view
+  view.look_at(target)
+  self = settled_view(@board, @tile, view)
+}
+
+// Takes a view that's anchored to a tile, and walks to the one under the screen's center.
+//
+// View.recenter would stop at a tile that's within the tolerance of being the nearest, and by a
+// sharp corner that can be several times the tolerance away.
+fn settled_view(take board: Board, take start: Tile, take start_view: View) -> BoardView {
+  proved require board.has(start)
+
+  var tile = start, view = start_view
+  while board.side_passed_by(view.focus.to_klein()) is some(side) {
+    view.recenter_on(board.placement(side, tile.go_across(side))) catch _ {
+      panic("a tile that's nearer than the last one is in range")
+    }
+  }
+
+  BoardView { board, tile, view }
+}
+
+// Returns what's under a point of the screen.
+pub fn BoardView.tile_under(self, point: Point) -> Spot {
+  claim @board.has(result.tile)
+
+  // The point can be out of range in the coordinates of the first few tiles on the way.
+  var tile = @tile, place = @view.motion.inverse().carry(point.to_hyperboloid())
+  while @board.side_passed_by(place.xy() / place.z) is some(side) {
+    place = @board.placement(side, tile.go_across(side)).inverse().carry(place)
+  }
+
+  Spot { tile, point: lift(place.xy()) catch _ { panic("a point in a tile is in range") } }
+}

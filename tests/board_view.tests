@@ -1,0 +1,133 @@
+import hyperbolic { Board, BoardView, Line, Motion, Point, Tile, View, tolerance }
+import math { pi }
+import random
+import ./samples { all_shapes, any_motion, any_point, tolerance_of, true_distance }
+import ./walks { any_view }
+
+fn pentagon_view() -> BoardView { BoardView(Board(5, 4), Board(5, 4).home()) }
+
+test "a click finds home, its neighbor, or a tile that's 20 steps away" {
+  view = pentagon_view()
+  (board, home) = (view.board, view.tile)
+  expect view.tile_under(Point.polar(0.62, 0.0)).tile == home
+
+  near = view.tile_under(Point.polar(0.63, 0.0))
+  expect near.tile == board.cross(home, 0).tile
+  expect true_distance(near.point, Point.center()).is_near(0.623739, 1e-6)
+
+  far = view.tile_under(Point.polar(19.0, 1.0))
+  expect board.steps_between(home, far.tile) == 20
+  expect true_distance(far.point, Point.center()).is_near(0.28564, 1e-5)
+}
+
+test "after a long look, a view stands on the tile that a click there found" {
+  var view = pentagon_view()
+  far = view.tile_under(Point.polar(19.0, 1.0))
+  view.look_at(Point.polar(19.0, 1.0))
+  expect view.tile == far.tile and true_distance(view.focus(), far.point) <= tolerance
+}
+
+// Returns how far a point is outside a tile's sides, or a negative number if it's inside.
+fn overshoot(board: Board, point: Point) -> F64 {
+  corners = board.corners()
+  sides = List.filled_by(board.p, i => Line.through(corners[i], corners[(i + 1) % board.p]))
+  sides.map(side => -side.signed_distance_to(point)).max() else panic("a tile has sides")
+}
+
+// Takes a point from one tile's coordinates to another's, a crossing at a time.
+fn carried(board: Board, point: Point, from: Tile, to: Tile) -> Point {
+  var tile = from, moved = point
+  for side in board.route(from, to) {
+    crossing = board.cross(tile, side)
+    (tile, moved) = (crossing.tile, moved.moved(crossing.motion.inverse()))
+  }
+
+  moved
+}
+
+test "a click finds the tile that it's in, and where it is in that" (seed: u32) {
+  var rng = random.new(seed)
+  view = any_view(edit rng)
+  for _ in 0..20 {
+    click = any_point(edit rng, 16.0)
+    spot = view.tile_under(click)
+    expect overshoot(view.board, spot.point) <= 1e-9
+
+    from_anchor = click.moved(view.motion().inverse())
+    expected = carried(view.board, from_anchor, view.tile, spot.tile)
+
+    // Each crossing rounds again, though by less than the one before.
+    expect true_distance(spot.point, expected) <= 2.0 * tolerance_of([click, from_anchor])
+  }
+}
+
+test "a click at the limit finds a tile, even when the view stands at a corner of its own" {
+  for (p, q) in all_shapes() {
+    board = Board(p, q)
+    var view = BoardView(board, board.home())
+    view.look_at(board.corners()[0])
+    for i in 0..12 {
+      expect overshoot(board, view.tile_under(Point.polar(20.0, F64(i) * pi / 6.0)).point) <= 1e-9
+    }
+  }
+}
+
+test "a view moves as a plain one does, and then stands under the screen's center" (seed: u32) {
+  var rng = random.new(seed), view = any_view(edit rng)
+  for _ in 0..20 {
+    var plain = View.new()
+    plain.move(view.motion())
+    start = view.tile
+    match rng.below(3) {
+      0 => {
+        motion = any_motion(edit rng, 16.0)
+        view.move(motion)
+        plain.move(motion)
+      }
+      1 => {
+        (from, to) = (any_point(edit rng, 8.0), any_point(edit rng, 8.0))
+        view.drag(from, to)
+        plain.drag(from, to)
+      }
+      else => {
+        target = any_point(edit rng, 19.0)
+        view.look_at(target)
+        plain.look_at(target)
+      }
+    }
+
+    expect overshoot(view.board, view.focus()) <= 1e-9
+    expect view.tile_under(Point.center()).tile == view.tile
+
+    // Recentering doesn't move the picture.
+    landmark = any_point(edit rng, 0.5)
+    from_start = landmark.moved(plain.motion.inverse())
+    shown = carried(view.board, from_start, start, view.tile).moved(view.motion())
+    expect true_distance(shown, landmark) <= 2.0 * from_start.tolerance() + 1e-11
+  }
+}
+
+test "on a side or a corner a view stays on its tile, and just past one it doesn't" {
+  for (p, q) in all_shapes() {
+    board = Board(p, q)
+    corners = board.corners()
+    for edge in [corners[0], corners[0].midpoint(corners[1])] {
+      var view = BoardView(board, board.home())
+      view.look_at(edge)
+      expect view.tile == board.home()
+      view.look_at(Point.center().toward(edge, 1.0 + 1e-7))
+      expect view.tile != board.home() and overshoot(board, view.focus()) <= 1e-9
+    }
+  }
+}
+
+test "a refused call leaves a view as it was" {
+  var view = pentagon_view()
+  view.look_at(Point.polar(3.0, 1.0))
+  before = view
+  expect view.move(Motion.step(each(21.0, 40.0))) fails :too_near_rim
+  expect view.drag(Point.polar(-11.0, 0.0), Point.polar(11.0, 0.0)) fails :too_near_rim
+  expect view.tile == before.tile and view.focus() == before.focus()
+  expect Point.center().moved(view.motion()) == Point.center().moved(before.motion())
+  expect BoardView(Board(5, 4), Board(4, 5).home()) fails :other_board
+}
