@@ -49,6 +49,7 @@ pub type Refusal =
   | other_board
   | negative_steps
   | too_many_tiles
+  | radius_out_of_range
 
 Refusal is Shown {
   fn text(self) -> Text {
@@ -65,6 +66,7 @@ Refusal is Shown {
       :other_board => "the tile is from a board with another p or q"
       :negative_steps => "the number of steps is negative"
       :too_many_tiles => "there are over a million tiles within that many steps"
+      :radius_out_of_range => "a view only lists the tiles within a radius from 0 to 10"
     }
   }
 }

@@ -2,6 +2,9 @@
 
 part of hyperbolic
 
+// The largest radius that BoardView.tiles_within takes.
+pub const max_listed_radius = 10.0
+
 // A View whose anchor is always the tile under the screen's center. All of its numbers are relative
 // to that tile, so they're the same however far it is from home. If a call is refused, the view
 // stays as it was.
@@ -13,6 +16,9 @@ pub type BoardView { pub readonly board: Board, pub readonly tile: Tile, view: V
 
 // A point of a board, in the coordinates of the tile that it's in.
 pub data Spot { tile: Tile, point: Point }
+
+// A tile on the screen. The motion takes its coordinates to the screen's.
+pub data PlacedTile { tile: Tile, motion: Motion }
 
 // Returns a view that's centered on a tile, with the middle of its side 0 on the positive x axis.
 pub fn BoardView.new(board: Board, tile: Tile) -> BoardView fails Refusal {
@@ -84,4 +90,42 @@ pub fn BoardView.tile_under(self, point: Point) -> Spot {
   }
 
   Spot { tile, point: lift(place.xy()) catch _ { panic("a point in a tile is in range") } }
+}
+
+// Returns each tile whose center is within a radius of the screen's center, nearest first.
+pub fn BoardView.tiles_within(self, radius: F64) -> List<PlacedTile> fails Refusal {
+  claim succeeds == (0.0 <= radius <= max_listed_radius)
+  claim if succeeds { result.all(placed => placed.motion.displacement() <= radius) }
+
+  check_finite(radius)
+  if not (0.0 <= radius <= max_listed_radius) { fail :radius_out_of_range }
+
+  // Every tile but the nearest has a nearer neighbor, so the search needn't leave the circle. It
+  // knows where it's been by relative tiles, since those are quick to look up, and far ones aren't.
+  var found = List<PlacedTile>(), seen = Set.of([@board.home()])
+  var waiting = Deque<(PlacedTile, Relative)>()
+  waiting.push_back(
+    (PlacedTile { tile: @tile, motion: @view.motion }, Relative { tile: @board.home() })
+  )
+  while waiting.pop_front() is some((placed, relative)) {
+    if not (placed.motion.displacement() <= radius) { continue }
+    for side in 0..@board.p {
+      var next = relative
+      relative_side = next.leave_by(side)
+      if not seen.add(next.tile) { continue }
+
+      var tile = placed.tile
+      entered_by = tile.go_across(side)
+      next.twist = entered_by - relative_side
+      motion = @board.placement(side, entered_by).then(placed.motion) catch _ {
+        panic("the neighbor of a tile within the radius is in range")
+      }
+
+      waiting.push_back((PlacedTile { tile, motion }, next))
+    }
+
+    found.push(placed)
+  }
+
+  found.sorted_by(placed => placed.motion.displacement())
 }

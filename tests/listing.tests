@@ -1,0 +1,124 @@
+// The tiles that a view of a board lists.
+
+import hyperbolic { Board, BoardView, PlacedTile, Point, tolerance }
+import random
+import ./samples { all_shapes, any_motion, any_point, between, true_distance }
+import ./walks { Bearing, any_tile, any_view, turn }
+
+fn PlacedTile.center(self) -> Point { Point.center().moved(@motion) }
+
+test "a view of pentagons lists 311 tiles at home, and 290 after a long look" {
+  board = Board(5, 4)
+  var view = BoardView(board, board.home())
+  listed = view.tiles_within(5.0)
+  expect listed.size == 311 and listed[0].tile == board.home()
+  expect view.tiles_within(0.0).size == 1
+  view.look_at(Point.polar(19.0, 1.0))
+  expect view.tiles_within(5.0).size == 290
+
+  // The nearest center is 0.28564 away.
+  expect view.tiles_within(0.28).is_empty()
+  expect view.tiles_within(0.29) is [only] and only.tile == view.tile
+}
+
+test "a radius has to be from 0 to 10" {
+  view = BoardView(Board(12, 12), Board(12, 12).home())
+  expect view.tiles_within(each(-1.0, 10.5)) fails :radius_out_of_range
+  expect view.tiles_within(each(F64.nan(), F64.infinity())) fails :not_finite
+  expect view.tiles_within(10.0) succeeds
+}
+
+test "a view follows a walk of 10,000 steps, sees there what it saw at home, and comes back" {
+  set_time_limit(120s)
+  board = Board(4, 5)
+  var view = BoardView(board, board.home())
+  expect view.tiles_within(5.0).size == 373
+
+  var at = board.cross(board.home(), 0)
+  view.look_at(Point.center().moved(at.motion))
+  for _ in 0..9999 {
+    at = turn(board, at, 2)
+    view.look_at(Point.center().moved(at.motion))
+  }
+
+  expect view.tile == at.tile and board.steps_between(board.home(), view.tile) == 10_000
+  listed = view.tiles_within(5.0)
+  expect listed.size == 373
+  for placed in listed {
+    spot = view.tile_under(placed.center())
+    expect spot.tile == placed.tile and true_distance(spot.point, Point.center()) <= 1e-9
+  }
+
+  for i in 0..10_000 {
+    at = turn(board, at, if i == 0 { 0 } else { 2 })
+    view.look_at(Point.center().moved(at.motion))
+  }
+
+  expect view.tile == board.home()
+}
+
+// Checks that the tiles are listed once each, in order, and that each side has either the right
+// neighbor exactly against it, or one that's beyond the radius.
+fn expect_tiles_to_fit(view: BoardView, radius: F64) {
+  (board, listed) = (view.board, view.tiles_within(radius))
+  corners = board.corners()
+  motions = Map.of(listed, placed => (placed.tile, placed.motion))
+  expect motions.size == listed.size and motions.has(view.tile)
+
+  var previous = 0.0
+  for placed in listed {
+    distance = true_distance(placed.center(), Point.center())
+    expect previous - 1e-9 <= distance <= radius + 1e-9
+    previous = distance
+    for side in 0..board.p {
+      crossing = board.cross(placed.tile, side)
+      motion = motions.get(crossing.tile) else {
+        center = Point.center().moved(crossing.motion).moved(placed.motion)
+        expect true_distance(center, Point.center()) >= radius - 1e-9
+        continue
+      }
+
+      (own, theirs) = (corners[side], corners[(crossing.entered_by + 1) % board.p])
+      expect true_distance(own.moved(placed.motion), theirs.moved(motion)) <= 1e-8
+    }
+
+    // This is within a few times the tolerance of the sides.
+    inside = Point.center().toward(corners[0], 1.0 - 10.0 * tolerance)
+    spot = view.tile_under(inside.moved(placed.motion))
+    expect spot.tile == placed.tile and true_distance(spot.point, inside) <= 1e-8
+  }
+}
+
+test "listed tiles fit together and a click finds each, on every board, near and far" {
+  set_time_limit(120s)
+  var rng = random.new(1)
+  (steps, bearing) = each<(Int, Bearing)>((0, :random), (1000, :random), (128, :left))
+  for (p, q) in all_shapes() {
+    board = Board(p, q)
+    var view = BoardView(board, any_tile(edit rng, board, steps, bearing))
+    view.move(any_motion(edit rng, 3.0))
+    expect_tiles_to_fit(view, 5.0)
+  }
+}
+
+test "that's so out to the largest radius" {
+  set_time_limit(120s)
+  board = each(Board(3, 12), Board(12, 12))
+  var rng = random.new(2), view = BoardView(board, any_tile(edit rng, board, 100))
+  view.look_at(board.corners()[1])
+  expect_tiles_to_fit(view, 10.0)
+}
+
+test "whatever's under a click is listed, and is drawn there" (seed: u32) {
+  var rng = random.new(seed)
+  view = any_view(edit rng)
+  reach = between(edit rng, 0.0, 3.0)
+  listed =
+    view.tiles_within(reach + true_distance(view.board.corners()[0], Point.center()) + tolerance)
+  for _ in 0..20 {
+    click = any_point(edit rng, reach)
+    spot = view.tile_under(click)
+    expect listed.first_where(placed => placed.tile == spot.tile) is some(placed)
+      and true_distance(spot.point.moved(placed.motion), click) <= 1e-10
+  }
+}
