@@ -61,13 +61,14 @@ pub fn Board.tiles_within(self, start: Tile, steps: Int) -> List<Tile> fails Ref
   // Going down the relative tree reaches each tile once, so there's nothing to look up.
   var tiles: List<Tile> = [start]
   var ring: List<Branch> = [Branch { tile: start, fan: @home().fan(), twist: 0 }]
-  for _ in 0..steps {
+  for steps_left in reverse 0..steps {
     for branch in replace(edit ring, []) {
       for side in branch.fan.first..=branch.fan.last_child {
         if tiles.size >= max_listed_tiles { fail :too_many_tiles }
         var tile = branch.tile
         twist = tile.go_across((side + branch.twist) % tile.p)
         tiles.push(tile)
+        if steps_left == 0 { continue }
         ring.push(Branch { tile, fan: Fan.after(branch.fan.step(side), @p, @q), twist })
       }
     }
