@@ -1,9 +1,8 @@
 import system { FakeLog, FakeStdout }
 
 test "the visible tiles cover about the area within the horizon" {
-  corners = pentagon()
-  neighbors = edges_of(corners).map(edge => Motion.reflection(Line.through(edge.from, edge.to)))
-  covered = F64(visible_tiles(View.new(), neighbors).size) * hyperbolic.polygon_area(corners)
+  board = Board(5, 4)
+  covered = F64(walk(board).tiles_within(horizon).size) * hyperbolic.polygon_area(board.corners())
   expect (covered / Circle(Point.center(), horizon).area()).is_near(1.0, 0.1)
 }
 
