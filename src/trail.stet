@@ -14,19 +14,48 @@ type Run = block(List<u16>) | pair(Frozen<Run>, Frozen<Run>)
 pub type Trail {
   pub readonly size: Size = 0,
   earlier: List<Frozen<Run>> = [],  // There's a run for each 1 in the count of blocks, in binary.
-  latest: List<u16> = [],           // This is only empty if the whole trail is.
+  latest: List<u16> = [],
 }
+  claim @size == @listed().size
+  claim if @latest.is_empty() { @earlier.is_empty() }
 
 Trail is Equal
 
-pub fn Trail.new() -> Trail { Trail {} }
+// The list that a trail stands for.
+pub spec fn Trail.listed(self) -> [u16] { joined(@earlier) + @latest }
 
-pub fn Trail.last(self) -> u16? { try @latest.last() }
+spec fn joined(runs: [Frozen<Run>]) -> [u16] {
+  last = runs.last() else return []
+  joined(runs[..runs.size - 1]) + last.value.listed()
+}
+
+spec fn Run.listed(self) -> [u16] {
+  match self {
+    :block(items) => items
+    :pair(first, second) => first.value.listed() + second.value.listed()
+  }
+}
+
+pub fn Trail.new() -> Trail {
+  claim result.listed() == []
+
+  Trail {}
+}
+
+pub fn Trail.last(self) -> u16? {
+  claim result == @listed().last()
+
+  try @latest.last()
+}
 
 pub fn Trail.push(edit self, item: u16) {
+  claim @listed() == (old self).listed() + [item]
+
   if @latest.size == block_size {
     var run = Frozen.of(Run.block(replace(edit @latest, []))), count = @size / block_size
     while count % 2 == 0 and @earlier.pop() is some(previous) {
+      invariant joined(@earlier) + run.value.listed() == (old self).listed()
+
       run = Frozen.of(Run.pair(previous, run))
       count /= 2
     }
@@ -39,9 +68,14 @@ pub fn Trail.push(edit self, item: u16) {
 }
 
 pub fn Trail.pop(edit self) -> u16? {
+  claim result == (old self).listed().last()
+  claim @listed() == (old self).listed()[..max((old @size) - 1, 0)]
+
   item = try @latest.pop()
   @size -= 1
   while @latest.is_empty() and @earlier.pop() is some(run) {
+    invariant joined(@earlier) + @latest + [item] == (old self).listed()
+
     match run {
       :block(items) => @latest = items
       :pair(first, second) => @earlier.extend([first, second])
@@ -53,13 +87,22 @@ pub fn Trail.pop(edit self) -> u16? {
 
 // Returns the items, oldest first.
 pub fn Trail.items(self) -> List<u16> {
+  claim result == @listed()
+
   var items = List<u16>()
-  for run in @earlier { run.value.add_to(edit items) }
+  for at, run in @earlier {
+    invariant items == joined(@earlier[..at])
+
+    run.value.add_to(edit items)
+  }
+
   items + @latest
 }
 
 // This only recurses as deep as the logarithm of the run's size.
 fn Run.add_to(self, edit items: List<u16>) {
+  claim items == old items + @listed()
+
   match self {
     :block(block) => items.extend(block)
     :pair(first, second) => {
