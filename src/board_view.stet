@@ -39,6 +39,9 @@ pub fn BoardView.focus(self) -> Point { @view.focus }
 // out of range.
 pub fn BoardView.move(edit self, motion: Motion) fails Refusal {
   claim if fails { identical(self, old self) }
+  claim succeeds
+    == ((old self).motion().then(motion) returns moved
+      and Point.center().moved(moved.inverse()) succeeds)
 
   var view = @view
   view.move(motion)
@@ -86,6 +89,8 @@ pub fn BoardView.tile_under(self, point: Point) -> Spot {
   // The point can be out of range in the coordinates of the first few tiles on the way.
   var tile = @tile, place = @view.motion.inverse().carry(point.to_hyperboloid())
   while @board.side_passed_by(place.xy() / place.z) is some(side) {
+    invariant @board.has(tile)
+
     place = @board.placement(side, tile.go_across(side)).inverse().carry(place)
   }
 
@@ -96,6 +101,9 @@ pub fn BoardView.tile_under(self, point: Point) -> Spot {
 pub fn BoardView.tiles_within(self, radius: F64) -> List<PlacedTile> fails Refusal {
   claim succeeds == (0.0 <= radius <= max_listed_radius)
   claim if succeeds { result.all(placed => placed.motion.displacement() <= radius) }
+  claim if succeeds {
+    result.map(placed => placed.motion.displacement()).is_sorted()
+  }
 
   check_finite(radius)
   if not (0.0 <= radius <= max_listed_radius) { fail :radius_out_of_range }
@@ -108,6 +116,8 @@ pub fn BoardView.tiles_within(self, radius: F64) -> List<PlacedTile> fails Refus
     (PlacedTile { tile: @tile, motion: @view.motion }, Relative { tile: @board.home() })
   )
   while waiting.pop_front() is some((placed, relative)) {
+    invariant waiting.all(((each, _)) => @board.has(each.tile))
+
     if not (placed.motion.displacement() <= radius) { continue }
     for side in 0..@board.p {
       var next = relative

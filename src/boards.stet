@@ -5,6 +5,9 @@ part of hyperbolic
 // How many sides a tile has, or how many tiles a corner has.
 type Degree = Int where 3 <= it <= 12
 
+// What a board has in common with its tiles.
+data Shape { p: Degree, q: Degree } where (p - 2) * (q - 2) > 4
+
 // A point has to be this far past a side in the Klein disk to have left its tile, or rounding might
 // pass one that's on the side back and forth forever. It's under 1e-9 as a distance.
 const side_margin = 1e-11
@@ -41,6 +44,8 @@ pub fn Board.new(p: Int, q: Int) -> Board fails Refusal {
     panic("the largest tile is far within the limit")
   }
 }
+
+fn Board.shape(self) -> Shape { Shape { p: @p, q: @q } }
 
 // Returns the corners of any tile, in its own coordinates. Side i runs from corner i to the next.
 pub fn Board.corners(self) -> List<Point> {

@@ -43,7 +43,8 @@ type Fan {
 }
 
 // Takes the step that led to the tile, or none for home.
-fn Fan.after(arrival: Step?, p: Degree, q: Degree) -> Fan {
+fn Shape.fan_after(self, arrival: Step?) -> Fan {
+  (p, q) = (@p, @q)
   step = arrival
     else return Fan { first: 0, last_child: p - 1, last: p - 1, right_arc: 0, left_arc: 0 }
 
@@ -73,13 +74,29 @@ fn Tile.steps(self) -> List<Step> { @trail.items().map(packed => Step.unpack(pac
 
 fn Tile.arrival(self) -> Step? { Step.unpack(try @trail.last()) }
 
-fn Tile.fan(self) -> Fan { Fan.after(@arrival(), @p, @q) }
+fn Tile.fan(self) -> Fan {
+  claim result == @shape.fan_at(@way())
 
-fn Tile.go_to_child(edit self, side: Nibble) { @trail.push(@fan().step(side).packed()) }
+  @shape.fan_after(@arrival())
+}
+
+fn Tile.go_to_child(edit self, side: Nibble) {
+  proved require @fan().has_child(side)
+
+  claim @shape == (old @shape) and @way() == @shape.child((old self).way(), side)
+
+  proof @shape.child_is_way(@way(), side)
+  @trail.push(@fan().step(side).packed())
+}
 
 // Returns the side by which the parent is entered.
 fn Tile.go_to_parent(edit self) -> Nibble {
-  Step.unpack(@trail.pop() else panic("only a tile that isn't home has an inner side")).side
+  proved require @trail.size > 0
+
+  claim @shape == (old @shape) and @way() == parent((old self).way())
+  claim result == arrival((old self).way()).side and @shape.fan_at(@way()).has_child(result)
+
+  Step.unpack(@trail.pop() else never).side
 }
 
 type Hand = left | right
@@ -87,20 +104,34 @@ type Hand = left | right
 // Moves to the next tile of the ring. That's like adding or subtracting 1 in a number whose digits
 // are the sides, so it's usually quick, but can carry all the way to home.
 fn Tile.go_along_ring(edit self, hand: Hand) {
+  proved require @trail.size > 0
+
+  claim @shape == (old @shape) and @trail.size == old @trail.size
+
   (ring, change) = (@trail.size, if hand == :left { 1 } else { -1 })
   var side = @go_to_parent() + change
-  while @trail.size > 0 and not @fan().has_child(side) { side = @go_to_parent() + change }
+  while @trail.size > 0 and not @fan().has_child(side) {
+    invariant @shape == (old @shape) and @trail.size < ring
+
+    side = @go_to_parent() + change
+  }
 
   // Home's children go all the way around.
-  @go_to_child(side.floor_mod(@p))
+  proof @shape.fan_is_sound(@way())
+  @go_to_child(side.floor_mod(@shape.p))
   while @trail.size < ring {
+    invariant @shape == (old @shape) and @trail.size <= ring
+
+    proof @shape.fan_is_sound(@way())
     @go_to_child(if hand == :left { @fan().first } else { @fan().last_child })
   }
 }
 
 // Moves to the neighbor across a side, and returns the side by which that's entered.
-fn Tile.go_across(edit self, side: Int) -> Int {
-  require 0 <= side < @p
+fn Tile.go_across(edit self, side: Int) -> Nibble {
+  require 0 <= side < @shape.p
+
+  claim @shape == (old @shape) and result < @shape.p
 
   fan = @fan()
   if fan.has_child(side) {
@@ -108,15 +139,16 @@ fn Tile.go_across(edit self, side: Int) -> Int {
     0
   } else if side == 0 {
     @go_to_parent()
-  } else if side == 1 and @arrival() is some(step) and step.right_arc >= @q {
+  } else if side == 1 and @arrival() is some(step) and step.right_arc >= @shape.q {
     _ = @go_to_parent()
     @go_along_ring(:right)
     @fan().last
   } else if side < fan.first {
     @go_along_ring(:right)
-    @p - 1
+    @shape.p - 1
   } else if side == fan.last {
     @go_along_ring(:left)
+    proof @shape.fan_is_sound(@way())
     @go_to_child(@fan().first)
     1
   } else {

@@ -10,15 +10,15 @@ pub const max_listed_tiles = 1_000_000
 
 // What a tile would be if another one were home. Its sides would be numbered differently too, so
 // the twist is what to add to that numbering to get the real one.
-type Relative { tile: Tile, twist: Int where -12 < it < 12 = 0 }
+type Relative { tile: Tile, twist: Int where -16 < it < 16 = 0 }
 
 // Takes the real number of a side, and returns the relative one by which the neighbor is entered.
-fn Relative.leave_by(edit self, side: Int) -> Int {
-  @tile.go_across((side - @twist).floor_mod(@tile.p))
+fn Relative.leave_by(edit self, side: Nibble) -> Nibble {
+  @tile.go_across((side - @twist).floor_mod(@tile.shape.p))
 }
 
 // Follows a real crossing.
-fn Relative.follow(edit self, left_by: Int, entered_by: Int) {
+fn Relative.follow(edit self, left_by: Nibble, entered_by: Nibble) {
   @twist = entered_by - @leave_by(left_by)
 }
 
@@ -36,7 +36,9 @@ pub fn Board.route(self, from: Tile, to: Tile) -> List<Int> fails Refusal {
   claim if succeeds { result.all(side => 0 <= side < @p) }
 
   var sides = List<Int>(), tile = from, twist = 0
-  for step in @relative_to(from, to).steps() {
+  for at, step in @relative_to(from, to).steps() {
+    invariant sides.size == at and @has(tile) and 0 <= twist < @p
+
     side = (step.side + twist) % @p
     sides.push(side)
 
@@ -62,14 +64,16 @@ pub fn Board.tiles_within(self, start: Tile, steps: Int) -> List<Tile> fails Ref
   var tiles: List<Tile> = [start]
   var ring: List<Branch> = [Branch { tile: start, fan: @home().fan(), twist: 0 }]
   for steps_left in reverse 0..steps {
+    invariant ring.all(branch => @has(branch.tile))
+
     for branch in replace(edit ring, []) {
       for side in branch.fan.first..=branch.fan.last_child {
         if tiles.size >= max_listed_tiles { fail :too_many_tiles }
         var tile = branch.tile
-        twist = tile.go_across((side + branch.twist) % tile.p)
+        twist = tile.go_across((side + branch.twist) % @p)
         tiles.push(tile)
         if steps_left == 0 { continue }
-        ring.push(Branch { tile, fan: Fan.after(branch.fan.step(side), @p, @q), twist })
+        ring.push(Branch { tile, fan: @shape().fan_after(branch.fan.step(side)), twist })
       }
     }
   }

@@ -4,7 +4,8 @@ part of hyperbolic
 
 // One tile of any board with this p and q. It holds no coordinates, only the steps that lead to it
 // from home by the one way that rings.stet allows. So it can be compared exactly, and be a key.
-pub type Tile { p: Degree, q: Degree, trail: Trail }
+pub type Tile { shape: Shape, trail: Trail }
+  claim @shape.is_way(@trail.listed())
 
 Tile is Equal
 
@@ -22,12 +23,12 @@ pub data Crossing {
 }
 
 // Returns the tile that's centered on the center.
-pub fn Board.home(self) -> Tile { Tile { p: @p, q: @q, trail: Trail() } }
+pub fn Board.home(self) -> Tile { Tile { shape: @shape(), trail: Trail() } }
 
 // Returns a name such as "7,3:043". After p and q, it has a hex digit for each side that's crossed
 // on the way from home.
 pub fn Tile.name(self) -> Text {
-  var name = name_prefix(@p, @q)
+  var name = @shape.name_prefix()
   for step in @steps() { name.add(step.side.hex(1)) }
   name
 }
@@ -36,7 +37,7 @@ pub fn Tile.name(self) -> Text {
 pub fn Board.tile_named(self, name: Str) -> Tile fails Refusal {
   claim if succeeds { @has(result) }
 
-  digits = name.strip_prefix(name_prefix(@p, @q)) else fail :no_such_tile
+  digits = name.strip_prefix(@shape().name_prefix()) else fail :no_such_tile
   var tile = @home()
   for digit in digits.bytes {
     side = side_digits.find(digit) else fail :no_such_tile
@@ -47,7 +48,7 @@ pub fn Board.tile_named(self, name: Str) -> Tile fails Refusal {
   tile
 }
 
-fn name_prefix(p: Degree, q: Degree) -> Text { "{p},{q}:" }
+fn Shape.name_prefix(self) -> Text { "{@p},{@q}:" }
 
 pub fn Board.cross(self, tile: Tile, side: Int) -> Crossing fails Refusal {
   claim succeeds == (@has(tile) and 0 <= side < @p)
@@ -60,7 +61,7 @@ pub fn Board.cross(self, tile: Tile, side: Int) -> Crossing fails Refusal {
   Crossing { tile: neighbor, entered_by, motion: @placement(side, entered_by) }
 }
 
-fn Board.has(self, tile: Tile) -> Bool { tile.p == @p and tile.q == @q }
+fn Board.has(self, tile: Tile) -> Bool { tile.shape == @shape() }
 
 fn Board.check_has(self, tile: Tile) {
   if not @has(tile) { fail Refusal.other_board }
