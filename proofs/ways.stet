@@ -53,3 +53,59 @@ proof fn Shape.fan_is_sound(self, way: [u16]) {
     @child_is_way(parent(way), arrival(way).side)
   }
 }
+
+// Returns the child that's reached first by going along the next ring in a direction.
+spec fn Shape.nearest_child(self, way: [u16], hand: Hand) -> [u16] {
+  @child(way, if hand == :left { @fan_at(way).first } else { @fan_at(way).last_child })
+}
+
+spec fn change_for(hand: Hand) -> Int {
+  if hand == :left { 1 } else { -1 }
+}
+
+// Returns the next tile of the ring.
+spec fn Shape.beside(self, way: [u16], hand: Hand) -> [u16] {
+  claim result.size == way.size
+
+  if way.is_empty() { return [] }
+  @child_or_next(parent(way), arrival(way).side + change_for(hand), hand)
+}
+
+// Returns a tile's child, or if the side is past the last one, the next tile of that ring.
+spec fn Shape.child_or_next(self, way: [u16], side: Int, hand: Hand) -> [u16] {
+  claim result.size == way.size + 1
+
+  if way.is_empty() { return @child(way, side.floor_mod(@p)) }
+  if @fan_at(way).first <= side <= @fan_at(way).last_child { return @child(way, side) }
+  @nearest_child(@child_or_next(parent(way), arrival(way).side + change_for(hand), hand), hand)
+}
+
+// Takes the nearest child this many times.
+spec fn Shape.descend(self, way: [u16], hand: Hand, count: Int) -> [u16] {
+  if count <= 0 { way } else { @descend(@nearest_child(way, hand), hand, count - 1) }
+}
+
+// A tile, and one of its sides.
+spec data Edge { way: [u16], side: Int }
+
+spec fn Tile.edge(self, side: Int) -> Edge { Edge { way: @way(), side } }
+
+// Returns the same side, as it's known from the neighbor there.
+spec fn Shape.across(self, edge: Edge) -> Edge {
+  (way, side, fan) = (edge.way, edge.side, @fan_at(edge.way))
+  (left, right) = (@beside(way, :left), @beside(way, :right))
+  if fan.first <= side <= fan.last_child {
+    Edge { way: @child(way, side), side: 0 }
+  } else if side == 0 {
+    Edge { way: parent(way), side: arrival(way).side }
+  } else if side == 1 and arrival(way).right_arc >= @q {
+    inner = @beside(parent(way), :right)
+    Edge { way: inner, side: @fan_at(inner).last }
+  } else if side < fan.first {
+    Edge { way: right, side: @p - 1 }
+  } else if side == fan.last {
+    Edge { way: @nearest_child(left, :left), side: 1 }
+  } else {
+    Edge { way: left, side: @fan_at(left).first - 1 }
+  }
+}

@@ -106,12 +106,15 @@ type Hand = left | right
 fn Tile.go_along_ring(edit self, hand: Hand) {
   proved require @trail.size > 0
 
-  claim @shape == (old @shape) and @trail.size == old @trail.size
+  claim @shape == (old @shape) and @way() == @shape.beside((old self).way(), hand)
 
+  spec goal = @shape.beside(@way(), hand)
   (ring, change) = (@trail.size, if hand == :left { 1 } else { -1 })
   var side = @go_to_parent() + change
   while @trail.size > 0 and not @fan().has_child(side) {
     invariant @shape == (old @shape) and @trail.size < ring
+    invariant goal
+      == @shape.descend(@shape.child_or_next(@way(), side, hand), hand, ring - @trail.size - 1)
 
     side = @go_to_parent() + change
   }
@@ -121,6 +124,7 @@ fn Tile.go_along_ring(edit self, hand: Hand) {
   @go_to_child(side.floor_mod(@shape.p))
   while @trail.size < ring {
     invariant @shape == (old @shape) and @trail.size <= ring
+    invariant goal == @shape.descend(@way(), hand, ring - @trail.size)
 
     proof @shape.fan_is_sound(@way())
     @go_to_child(if hand == :left { @fan().first } else { @fan().last_child })
@@ -132,6 +136,7 @@ fn Tile.go_across(edit self, side: Int) -> Nibble {
   require 0 <= side < @shape.p
 
   claim @shape == (old @shape) and result < @shape.p
+  claim @edge(result) == @shape.across((old self).edge(side))
 
   fan = @fan()
   if fan.has_child(side) {

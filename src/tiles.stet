@@ -53,6 +53,9 @@ fn Shape.name_prefix(self) -> Text { "{@p},{@q}:" }
 pub fn Board.cross(self, tile: Tile, side: Int) -> Crossing fails Refusal {
   claim succeeds == (@has(tile) and 0 <= side < @p)
   claim if succeeds { @has(result.tile) and 0 <= result.entered_by < @p }
+  claim if succeeds {
+    result.tile.edge(result.entered_by) == @shape().across(tile.edge(side))
+  }
 
   @check_has(tile)
   if not (0 <= side < @p) { fail :no_such_side }
