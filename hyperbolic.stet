@@ -28,6 +28,7 @@ part src/board_view
 part proofs/bounds
 part proofs/ways
 part proofs/crossings
+part proofs/corners
 
 // No point is farther than this from the center. Coordinates grow exponentially with the distance,
 // so beyond it their rounding errors would exceed the tolerance.

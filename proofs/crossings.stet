@@ -1,4 +1,4 @@
-// That a tile has one name and one numbering of its sides, whichever route reaches it.
+// That crossing a side and crossing back returns to the same tile.
 
 part of hyperbolic
 
