@@ -9,7 +9,7 @@ must only panic explicitly
 
 import math { pi, tau }
 import vectors { Vec2, Vec3, vec2, vec3 }
-import ./src/trail { Trail }
+import ./src/trail { Trail, same_items_are_equal }
 
 part src/points
 part src/models

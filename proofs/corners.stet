@@ -236,8 +236,11 @@ fn Board.walk_around_corner(self, tile: Tile, side: Int) -> Crossing {
 // That walk ends on the tile where it began, about to leave by the same side.
 pub proof fn turning_one_comes_back(board: Board, tile: Tile, side: Int) {
   claim if board.walk_around_corner(tile, side) returns last {
-    last.tile.way() == tile.way() and board.shape().next_side(last.entered_by) == side
+    last.tile == tile and board.shape().next_side(last.entered_by) == side
   }
 
   if board.has(tile) and 0 <= side < board.p { board.shape().corner_closes(tile.edge(side)) }
+  if board.walk_around_corner(tile, side) returns last {
+    same_items_are_equal(last.tile.trail, tile.trail)
+  }
 }

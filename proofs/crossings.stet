@@ -106,9 +106,13 @@ proof fn Shape.crossing_is_undone(self, edge: Edge) {
 pub proof fn crossing_back_returns(board: Board, tile: Tile, side: Int) {
   claim if board.cross(tile, side) returns there {
     if board.cross(there.tile, there.entered_by) returns back {
-      back.tile.way() == tile.way() and back.entered_by == side
+      back.tile == tile and back.entered_by == side
     }
   }
 
   if board.has(tile) and 0 <= side < board.p { board.shape().crossing_is_undone(tile.edge(side)) }
+  if board.cross(tile, side) returns there
+      and board.cross(there.tile, there.entered_by) returns back {
+    same_items_are_equal(back.tile.trail, tile.trail)
+  }
 }

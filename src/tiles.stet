@@ -59,7 +59,7 @@ pub fn Board.cross(self, tile: Tile, side: Int) -> Crossing fails Refusal {
 
   @check_has(tile)
   if not (0 <= side < @p) { fail :no_such_side }
-  var neighbor = tile
+  var neighbor = copy tile
   entered_by = neighbor.go_across(side)
   Crossing { tile: neighbor, entered_by, motion: @placement(side, entered_by) }
 }

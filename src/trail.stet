@@ -5,6 +5,8 @@
 
 must only panic explicitly
 
+part trail_layout
+
 const block_size = 32
 
 // A full block of items, or two runs of the same size.
@@ -18,23 +20,9 @@ pub type Trail {
 }
   claim @size == @listed().size
   claim if @latest.is_empty() { @earlier.is_empty() }
+  claim @layout() == layout_of(@listed())
 
 Trail is Equal
-
-// The list that a trail stands for.
-pub spec fn Trail.listed(self) -> [u16] { joined(@earlier) + @latest }
-
-spec fn joined(runs: [Frozen<Run>]) -> [u16] {
-  last = runs.last() else return []
-  joined(runs[..runs.size - 1]) + last.value.listed()
-}
-
-spec fn Run.listed(self) -> [u16] {
-  match self {
-    :block(items) => items
-    :pair(first, second) => first.value.listed() + second.value.listed()
-  }
-}
 
 pub fn Trail.new() -> Trail {
   claim result.listed() == []
@@ -53,8 +41,10 @@ pub fn Trail.push(edit self, item: u16) {
 
   if @latest.size == block_size {
     var run = Frozen.of(Run.block(replace(edit @latest, []))), count = @size / block_size
+    spec goal = merged(@earlier, run, count)
     while count % 2 == 0 and @earlier.pop() is some(previous) {
       invariant joined(@earlier) + run.value.listed() == (old self).listed()
+      invariant merged(@earlier, run, count) == goal
 
       run = Frozen.of(Run.pair(previous, run))
       count /= 2
@@ -73,8 +63,10 @@ pub fn Trail.pop(edit self) -> u16? {
 
   item = try @latest.pop()
   @size -= 1
+  spec goal = layout_of((old self).listed()[..@size])
   while @latest.is_empty() and @earlier.pop() is some(run) {
     invariant joined(@earlier) + @latest + [item] == (old self).listed()
+    invariant goal == if @latest.is_empty() { reopened(@earlier) } else { @layout() }
 
     match run {
       :block(items) => @latest = items
