@@ -29,6 +29,7 @@ part proofs/bounds
 part proofs/ways
 part proofs/crossings
 part proofs/corners
+part proofs/names
 
 // No point is farther than this from the center. Coordinates grow exponentially with the distance,
 // so beyond it their rounding errors would exceed the tolerance.
