@@ -34,8 +34,49 @@ The curvature is -1, angles are in radians, and y points up. A call whose answer
 | `Circle` | `Circle(center, radius)` | `area`, `circumference`, `contains`, `point_at`, `intersections_with_line`, `intersections_with_circle` |
 | `Motion` | `identity`, `step`, `translation`, `rotation`, `reflection`, `mirror`, `placement` | `then`, `inverse`, `displacement`, `is_mirrored` |
 | `View` | `new` | `move`, `drag`, `look_at`, `recenter`, `recenter_on`, `recenter_scene`, `motion`, `focus` |
+| `Board` | `Board(p, q)` | `corners`, `cross`, `steps_between`, `route`, `tiles_within` |
+| `Tile` | a board's `home`, `tile_named` or `cross` | `name` |
+| `BoardView` | `BoardView(board, tile)` | `move`, `drag`, `look_at`, `tile`, `motion()`, `focus()`, `tiles_within`, `tile_under` |
 
 Points, ideal points, lines and circles have `moved(motion)`. Lines, circles and segments have `to_disk()` and `to_half_plane()` for drawing, and `svg_path` writes any list of strokes as one path. `polygon_area` and `signed_polygon_area` take a list of vertices.
+
+## Game boards
+`Board(p, q)` is tiled by regular p-sided tiles, q at each corner. Both are from 3 to 12, and (p − 2)(q − 2) is over 4. A `Tile` holds no coordinates, so it's exact however far it is from home. Compare tiles with `==`, use them as keys, and save them by `name()`.
+
+```stet
+import geometry/hyperbolic { Board, BoardView, Motion, Point, Tile }
+
+fn main() {
+  board = Board(5, 4)
+  var pieces = Map<Tile, Text>()
+  pieces[board.cross(board.home(), 0).tile] = "rook"
+
+  var view = BoardView(board, board.home())
+  view.move(Motion.step(-1.0))  // Walk to the right.
+
+  // Find the piece under a click, given where that is in the unit disk.
+  spot = view.tile_under(Point.from_disk(0.1, 0.05))
+  Console.print(pieces.get(spot.tile) else "nothing")  // rook
+  Console.print(spot.tile.name())                      // 5,4:0
+
+  for placed in view.tiles_within(1.0) {
+    corners = board.corners().map(corner => corner.moved(placed.motion).to_disk())
+    Console.print("draw {placed.tile}, with {corners.size} corners")
+  }
+}
+```
+
+- **Coordinates.** In its own coordinates every tile looks like home, which is centered on the center, with the middle of side 0 on the positive x axis. Sides go counterclockwise, and side `i` runs from `corners()[i]` to the next corner. On every tile but home, side 0 leads a step nearer to home.
+- **Crossing.** `board.cross(tile, side)` gives the neighbor as `tile`, its side that you enter as `entered_by`, and the `motion` from its coordinates to those of the tile that you left.
+- **Names.** A name is p and q, and then a hex digit for each side on one fixed way from home, as in `7,3:043`. Home's is `7,3:`. `board.tile_named(text)` accepts only what `name()` gives, and a board refuses the names and tiles of one with another p or q.
+- **Steps.** `steps_between(a, b)` is the fewest crossings, and `route(a, b)` is that many sides to cross in turn. `board.tiles_within(tile, n)` lists the tiles within `n` steps, fewest first, and is refused if `n` is negative or there'd be over a million.
+- **Views.** A `BoardView` always stands on the `tile` under the screen's center. `look_at` takes a point in that tile's coordinates, and a move is refused if it would take that tile more than 20 from the screen's center, which one of 16 or less never does. `view.tiles_within(radius)` takes a radius from 0 to 10, and lists the tiles whose centers are that near, nearest first. `tile_under` takes any point of the screen.
+
+A view's accuracy doesn't depend on how far it is from home. Listed tiles meet to within 1e-8. The point that `tile_under` gives is good to about twice the tolerance of a point that's as far out as the click is from the screen's center or from the center of the view's tile, whichever is more. For the largest tiles, that can be over 1e-6 for a click beyond 16.
+
+A tile that's `n` steps from home has a name of `n` digits, and comparing it, looking it up or finding a route takes time in proportion to that. A crossing usually doesn't, and tiles that are near each other share most of their memory. 10,000 steps from home, listing 400 tiles takes a few milliseconds.
+
+demo/main.stet walks 10,000 strides over a board of pentagons, and prints an SVG of where it ends up. Build it with `stet build demo/main.stet -o tmp/demo`, and run `tmp/demo > tmp/board.svg`.
 
 ## Where circles meet
 `intersections_with_line` and `intersections_with_circle` return a `Meeting` for each place where the shapes meet, so there are none, one or two. Each is either `:point(point)` or `:too_near_rim`. A line's are in the order that it reaches them, and a circle's start with the one on the right of the way to the other's center. Shapes that touch to within rounding give one, and a circle with itself is refused as `same_circle`.
@@ -50,9 +91,9 @@ for meeting in Circle(Point.polar(15.0, 0.0), 10.0).intersections_with_line(axis
 }
 ```
 
-Where two circles cross, a point that's returned is on both to within its own tolerance. Large circles whose centers are close together cross at a very shallow angle, so the point can be off along them by that tolerance divided by the sine of the angle. A point is only reported as too near the rim if that much could take it over the limit.
+Where two circles cross in range, a point that's returned is on both to within its own tolerance. Large circles whose centers are close together cross at a very shallow angle, so the point can be off along them by that tolerance divided by the sine of the angle. A point is only reported as too near the rim if that much could take it over the limit.
 
-Two circles touch if they're within their centers' tolerance of doing so. Large ones can stay that close for a long way, and cross at places that can be told apart. Their one entry is then the crossing that's nearer to the center.
+Two circles touch if they're within their centers' tolerance of doing so. Large ones can stay that close for a long way, and cross at places that can be told apart. Their one entry is then the crossing that's nearer to the center, if that's in range.
 
 ## Accuracy, and traveling far
 Points can be up to 20 from the center. One operation's rounding moves a point by at most `point.tolerance()`, which is 1e-12 near the center, 5e-11 at a distance of 10, and 1e-6 at the limit. That goes by the farthest point that's involved, so a point that you bring in from far away keeps the error that it had there. A question that's sensitive in itself magnifies that, as when lines cross at a shallow angle, or a line is extended far beyond two close points.
@@ -61,7 +102,7 @@ Klein coordinates hold fewer digits. A point that's `r` from the center comes ba
 
 Compare points with `coincides_with`, since `==` is exact. It only allows for the two points' own tolerance. So if one has been more than 8 from the center and back, or has come from Klein coordinates beyond 4.5, compare their distance with `tolerance` instead.
 
-To go farther, store each tile or tree node relative to its neighbor, as a `Motion`, and let a `View` change which one it's anchored to:
+A `BoardView` can go any distance. To do that with a scene of your own, store each tile or tree node relative to its neighbor, as a `Motion`, and let a `View` change which one it's anchored to:
 
 ```stet
 view.move(Motion.step(-0.4))  // Walk to the right.
@@ -72,8 +113,6 @@ while view.recenter(placements_around(anchor)) is some(index) {
 ```
 
 The picture around the anchor then stays accurate however far you go. But paths that differ by a rounding error separate exponentially, so replaying a long walk backward won't find its start. Go back by `look_at` on each anchor.
-
-demo/main.stet walks 10,000 strides over a board of pentagons this way, and prints an SVG of where it ends up. Build it with `stet build demo/main.stet -o tmp/demo`, and run `tmp/demo > tmp/board.svg`.
 
 ## How far to trust a combined motion
 **Only trust a combined motion for points that would stay in range all along the way,** if you did its parts in turn. For any other point it still preserves distance, but it can put the point in the wrong place, and nothing is refused. `step(1, 0.7)`, then `step(38, 0.3)`, then the inverse of that, leaves the center 0.45 from where it should be, though moving it by each in turn is refused.
@@ -129,12 +168,20 @@ A motion magnifies an end's error too, by up to `e^displacement`, and one motion
 - **Circles.** Asking where a circle meets a line is never refused, and asking where it meets a circle is only refused if their centers coincide and their radii are within 1e-6. There are at most two entries. There's at least one if the line comes within the radius, or if the centers' distance is from the radii's difference to their sum, and there are two if that's so with more than 1e-6 to spare. These go by `distance_to`, whose answers are only tested. So is where each point is, their order, that a point in range isn't reported as too near the rim, and that shapes which are apart give none.
 - **Areas.** Fewer than three vertices have an area of 0. Other areas are only tested.
 - **Views.** A refused call leaves a `View` as it was, and its `focus` is always the center moved by the inverse of its `motion`. `move` is accepted exactly when the combined motion and that focus are in range. `recenter` changes to the nearest neighbor if that's nearer than the anchor by more than 1e-6, and otherwise changes nothing. These go by `then`, `moved` and `displacement`, whose answers are only tested.
+- **Boards.** A board is accepted exactly when its p and q are as above. Crossing is refused exactly when the side doesn't exist or the tile has another p or q, and steps and routes exactly when a tile does.
+- **Tiles.** On every board, and at any distance from home, crossing back by the side that you entered reaches an equal tile, by the side that you left. Turning 1 for q crossings also reaches an equal tile, with its sides numbered as before. Any two routes to a place differ only by those two things, so they reach the same tile. That two places are never the same tile is only tested, and so are the corners and the motions.
+- **Names.** A tile's name reads back as an equal tile on any board with its p and q, so unequal tiles of a board have different names. No other text is accepted.
+- **Steps.** A route has as many sides as `steps_between` says, and they all exist. A list of the tiles within some steps starts with the given one, and has at most a million. That the steps are the fewest, that a route arrives, and which tiles are listed or when there are too many, are only tested.
+- **Views of boards.** A refused call leaves a `BoardView` as it was, and `move` is accepted exactly when a `View` would accept it. After every call, the view finds its focus to be past no side of its tile, by a check that's only tested. A listing is refused exactly when the radius isn't from 0 to 10, and its motions' displacements are within the radius and in order. That it has every tile once, that they fit together, and what's under a click are only tested.
 
 ## What's checked at run time
 - That a cosine and a sine make a unit vector, whenever an angle is given. The proofs about motions and ideal points rest on this, since the prover can't follow those functions.
 - That a nearer anchor is in range, on every call of `recenter`.
+- That a board's corners, the tiles that a `BoardView` passes or lists, and a point within a tile are in range.
 
 A failure of either would be a panic.
 
 ## What's only tested
 The values themselves are tested on random figures: that motions preserve distance, that conversions come back to the same point, that distances, angles, areas and intersections are right, that strokes follow their lines in the disk and the half-plane, that an SVG path draws each one where it is, that combined motions and a line's ends and class are as good as their "How far to trust" sections say, and that a recentered view stays accurate. Most of those figures go out to the limit, or as near as their size allows. The references are a separate distance formula, the textbook matrices, and figures whose answers are known.
+
+Every board is tested at home and far from it. Which tile a walk reaches is compared with the board's symmetries as exact matrices modulo a prime, and steps with a plain search. test/largest.stet runs the largest listings, and times one, 10,000 steps from home.

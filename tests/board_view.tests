@@ -2,7 +2,7 @@ import hyperbolic { Board, BoardView, Line, Motion, Point, Tile, View, tolerance
 import math { pi }
 import random
 import ./samples { all_shapes, any_motion, any_point, tolerance_of, true_distance }
-import ./walks { any_view }
+import ./walks { any_view, turn }
 
 fn pentagon_view() -> BoardView { BoardView(Board(5, 4), Board(5, 4).home()) }
 
@@ -130,4 +130,21 @@ test "a refused call leaves a view as it was" {
   expect view.tile == before.tile and view.focus() == before.focus()
   expect Point.center().moved(view.motion()) == Point.center().moved(before.motion())
   expect BoardView(Board(5, 4), Board(4, 5).home()) fails :other_board
+}
+
+test "README.md's click finds its piece, and does again after a walk around a corner" {
+  var view = pentagon_view()
+  (board, click) = (view.board, Point.from_disk(0.1, 0.05))
+  pieces = Map.of_pairs([(board.cross(board.home(), 0).tile, "rook")])
+  view.move(Motion.step(-1.0))
+  expect pieces.get(view.tile_under(click).tile) == "rook"
+
+  var at = board.cross(view.tile, 2)
+  for _ in 0..4 {
+    view.look_at(Point.center().moved(at.motion))
+    expect pieces.has(view.tile_under(click).tile) == (at.tile.name() == "5,4:0")
+    at = turn(board, at, 1)
+  }
+
+  expect pieces.get(view.tile_under(click).tile) == "rook"
 }
