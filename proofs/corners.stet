@@ -49,7 +49,6 @@ proof fn Shape.closes_from_before(self, edge: Edge, count: Int) {
   claim @closes(edge)
 
   @around_adds(edge, count, @q)
-  @around_adds(edge, @q, count)
   @around_is_undone(edge, edge, @q)
   @around_is_undone(@around(edge, @q), edge, count)
 }
@@ -103,13 +102,7 @@ proof fn Shape.fan_arc_reaches_ring(self, way: [u16]) {
     == Edge { way: left, side: @fan_at(left).first }
 
   @has_tile_on_left(way)
-  @fan_is_sound(way)
-  @fan_is_sound(left)
-  if arrival(way).left_arc < @q - 1 {
-    @arc_reaches_ring(way)
-  } else {
-    prove @onward(Edge { way, side: @p - 1 }) == Edge { way: left, side: @fan_at(left).first }
-  }
+  if arrival(way).left_arc < @q - 1 { @arc_reaches_ring(way) }
 }
 
 // A corner closes at its farthest tile from home, if it has just one.
@@ -119,15 +112,11 @@ proof fn Shape.second_inner_side_closes(self, way: [u16]) {
   claim @closes(Edge { way, side: 1 })
 
   spec (start, inner, other) = (Edge { way, side: 1 }, parent(way), @beside(parent(way), :right))
-  @fan_is_sound(way)
   @fan_is_sound(other)
-  @child_is_way(inner, arrival(way).side)
   @has_tile_on_right(inner)
-  @cousins_are_beside(other, inner)
   @fan_arc_reaches_ring(other)
   @around_adds(start, 1, @q - 2)
   prove @around(start, 1) == Edge { way: other, side: @next_side(@fan_at(other).last) }
-  prove @around(start, @q - 1) == Edge { way: inner, side: @fan_at(inner).first }
 }
 
 // Otherwise it closes at the side between its two farthest.
@@ -137,11 +126,9 @@ proof fn Shape.ring_side_closes(self, way: [u16]) {
   claim @closes(@past_inner(way))
 
   spec (start, right) = (@past_inner(way), @beside(way, :right))
-  @fan_is_sound(way)
   @has_tile_on_right(way)
   @arc_reaches_ring(right)
   @around_adds(start, 1, @q - 1)
-  prove @around(start, 1) == Edge { way: right, side: 0 }
 }
 
 // Any other side leads outward to one of those, since its arc grows.
@@ -151,15 +138,12 @@ proof fn Shape.side_one_closes(self, way: [u16]) {
 
   claim @closes(Edge { way, side: 1 })
 
-  @fan_is_sound(way)
   if arrival(way).right_arc >= @q {
     @second_inner_side_closes(way)
   } else if arrival(way).right_arc == @q - 1 {
     @ring_side_closes(way)
   } else {
-    @child_is_way(way, 1)
     @side_one_closes(@child(way, 1))
-    prove @around(Edge { way, side: 1 }, 1) == Edge { way: @child(way, 1), side: 1 }
     @closes_from_before(Edge { way, side: 1 }, 1)
   }
 }
@@ -172,12 +156,10 @@ proof fn Shape.right_side_closes(self, edge: Edge) {
   claim @closes(edge)
 
   if edge.side >= @fan_at(edge.way).first {
-    @child_is_way(edge.way, edge.side)
     @side_one_closes(@child(edge.way, edge.side))
-    prove @around(edge, 1) == Edge { way: @child(edge.way, edge.side), side: 1 }
     @closes_from_before(edge, 1)
   } else if edge.side == 1 {
-    @side_one_closes(edge.way)
+    @side_one_closes(edge.way)  // This side leads inward, or along the ring.
   } else {
     @ring_side_closes(edge.way)
   }
@@ -190,21 +172,17 @@ proof fn Shape.corner_closes(self, edge: Edge) {
 
   spec (way, fan, left) = (edge.way, @fan_at(edge.way), @beside(edge.way, :left))
   if way.is_empty() or 0 < edge.side <= fan.last_child {
-    @right_side_closes(edge)
+    @right_side_closes(edge)  // Home has only sides like these.
   } else {
     // The other sides lead to one of those, on the tile to the left or its first child.
     @fan_is_sound(way)
     @has_tile_on_left(way)
-    @cousins_are_beside(way, left)
     @fan_is_sound(left)
     if edge.side == 0 {
       @arc_reaches_ring(way)
       @right_side_closes(@past_inner(left))
       @closes_from_before(edge, arrival(way).left_arc)
     } else {
-      @child_is_way(left, @fan_at(left).first)
-      @fan_is_sound(@nearest_child(left, :left))
-      prove @around(edge, 1) == @onward(edge)
       @right_side_closes(@onward(edge))
       @closes_from_before(edge, 1)
     }
@@ -240,6 +218,8 @@ pub proof fn turning_one_comes_back(board: Board, tile: Tile, side: Int) {
   }
 
   if board.has(tile) and 0 <= side < board.p { board.shape().corner_closes(tile.edge(side)) }
+
+  // That shows that the ways are the same, which is all that == sees.
   if board.walk_around_corner(tile, side) returns last {
     same_items_are_equal(last.tile.trail, tile.trail)
   }

@@ -23,9 +23,6 @@ proof fn Shape.siblings_are_beside(self, way: [u16], side: Nibble, next: Nibble)
   require next == side + 1 or (way.is_empty() and side == @p - 1 and next == 0)
 
   claim @are_beside(@child(way, side), @child(way, next))
-
-  @child_is_way(way, side)
-  @child_is_way(way, next)
 }
 
 proof fn Shape.cousins_are_beside(self, right: [u16], left: [u16]) {
@@ -34,7 +31,6 @@ proof fn Shape.cousins_are_beside(self, right: [u16], left: [u16]) {
   claim @fan_at(right).left_arc == @fan_at(left).right_arc
   claim @are_beside(@nearest_child(right, :right), @nearest_child(left, :left))
 
-  @fan_is_sound(right)
   @fan_is_sound(left)
   @child_is_way(right, @fan_at(right).last_child)
   @child_is_way(left, @fan_at(left).first)
@@ -49,7 +45,7 @@ proof fn Shape.has_tile_on_left(self, way: [u16]) {
   if side < @fan_at(inner).last_child {
     @siblings_are_beside(inner, side, side + 1)
   } else if inner.is_empty() {
-    @siblings_are_beside(inner, side, 0)
+    @siblings_are_beside(inner, side, 0)  // The first ring wraps around.
   } else {
     @has_tile_on_left(inner)
     @cousins_are_beside(inner, @beside(inner, :left))
@@ -65,7 +61,7 @@ proof fn Shape.has_tile_on_right(self, way: [u16]) {
   if side > @fan_at(inner).first {
     @siblings_are_beside(inner, side - 1, side)
   } else if inner.is_empty() {
-    @siblings_are_beside(inner, @p - 1, side)
+    @siblings_are_beside(inner, @p - 1, side)  // The first ring wraps around.
   } else {
     @has_tile_on_right(inner)
     @cousins_are_beside(@beside(inner, :right), inner)
@@ -81,10 +77,8 @@ proof fn Shape.crossing_is_undone(self, edge: Edge) {
 
   spec (way, side, fan) = (edge.way, edge.side, @fan_at(edge.way))
   @fan_is_sound(way)
-  if fan.has_child(side) {
-    @child_is_way(way, side)
-  } else if side == 0 {
-    @fan_is_sound(parent(way))
+  if fan.has_child(side) or side == 0 {
+    // A step down the tree and one up it plainly undo each other.
   } else if side == 1 and arrival(way).right_arc >= @q {
     @child_is_way(parent(way), arrival(way).side)
     @has_tile_on_right(parent(way))
@@ -92,11 +86,9 @@ proof fn Shape.crossing_is_undone(self, edge: Edge) {
     @fan_is_sound(@beside(parent(way), :right))
   } else if side < fan.first {
     @has_tile_on_right(way)
-    @fan_is_sound(@beside(way, :right))
   } else {
     spec left = @beside(way, :left)
     @has_tile_on_left(way)
-    @cousins_are_beside(way, left)
     @fan_is_sound(left)
     @child_is_way(left, @fan_at(left).first)
   }
@@ -111,8 +103,4 @@ pub proof fn crossing_back_returns(board: Board, tile: Tile, side: Int) {
   }
 
   if board.has(tile) and 0 <= side < board.p { board.shape().crossing_is_undone(tile.edge(side)) }
-  if board.cross(tile, side) returns there
-      and board.cross(there.tile, there.entered_by) returns back {
-    same_items_are_equal(back.tile.trail, tile.trail)
-  }
 }

@@ -37,7 +37,6 @@ pub proof fn name_reads_back(board: Board, tile: Tile, name: Str) {
   claim if board.tile_named(name) returns named { named == tile }
 
   board.shape().digits_read_back(tile.way())
-  if board.tile_named(name) returns named { same_items_are_equal(named.trail, tile.trail) }
 }
 
 pub proof fn only_names_are_read(board: Board, text: Str) {

@@ -48,10 +48,7 @@ proof fn Shape.fan_is_sound(self, way: [u16]) {
   claim @fan_at(way).first <= @fan_at(way).last_child < @p
   claim if not way.is_empty() { @has_arcs(arrival(way)) }
 
-  if not way.is_empty() {
-    @fan_is_sound(parent(way))
-    @child_is_way(parent(way), arrival(way).side)
-  }
+  if not way.is_empty() { @fan_is_sound(parent(way)) }
 }
 
 // Returns the child that's reached first by going along the next ring in a direction.

@@ -85,7 +85,6 @@ fn Tile.go_to_child(edit self, side: Nibble) {
 
   claim @shape == (old @shape) and @way() == @shape.child((old self).way(), side)
 
-  proof @shape.child_is_way(@way(), side)
   @trail.push(@fan().step(side).packed())
 }
 
