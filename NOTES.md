@@ -14,6 +14,8 @@ There are none.
 8. A meeting point is never left out without my being told. One that's too near the rim has an entry that says so.
 9. A tile has one name and one numbering of its sides, whichever route reaches it and however far it is from home. No two tiles share a name.
 10. The tiles that a view lists fit together with no gap or overlap, and a click inside one finds that tile, as accurately far from home as at home.
+11. A piece is drawn on its own tile. A click where a point inside a tile appears finds that tile and that point, as accurately as any other click.
+12. An arrow points at its tile. If I walk that way, I head straight for the tile's center.
 
 ## Other rules
 - A point is too near the rim if it's more than 20 from the center, and the spec's "tolerance" is 1e-6.
@@ -41,3 +43,5 @@ There are none.
 - The same two tiles always give the same route, though it needn't be the reverse of the route back.
 - Listing the tiles within n steps is refused if n is negative, or there'd be over a million. Listing those within a radius is refused unless it's from 0 to 10.
 - A board's view is anchored to the tile that it stands on. So it looks at a point in that tile's coordinates, and refuses a move that would leave that tile more than 20 from the screen's center. It stays on its tile while the screen's center is on a side or a corner.
+- Asking where a tile's point appears is refused as `too_near_rim` if that's more than 20 from the screen's center. It doesn't matter how far away the tile itself is.
+- A tile has a direction however far away it is. It's refused as `same_point` only if its center appears at a point that `coincides_with` the screen's center.
