@@ -97,6 +97,23 @@ pub fn BoardView.tile_under(self, point: Point) -> Spot {
   Spot { tile, point: lift(place.xy()) catch _ { panic("a point in a tile is in range") } }
 }
 
+// Takes a point in a tile's coordinates, which needn't be inside it, and returns where it appears.
+// It's refused if that's out of range, wherever the tile is.
+pub fn BoardView.point_on_screen(self, tile: Tile, point: Point) -> Point fails Refusal {
+  lift(@place_on_screen(tile, point))
+}
+
+// The place may be out of range, as it may be on the way. The point is carried a crossing at a
+// time, since a far tile's combined motion could misplace a point that's far outside the tile.
+fn BoardView.place_on_screen(self, start: Tile, point: Point) -> Vec2<F64> {
+  var tile = start, place = point.to_hyperboloid()
+  for side in @board.route(start, @tile) {
+    place = @board.placement(side, tile.go_across(side)).inverse().carry(place)
+  }
+
+  @view.motion.carry(place).xy()
+}
+
 // Returns each tile whose center is within a radius of the screen's center, nearest first.
 pub fn BoardView.tiles_within(self, radius: F64) -> List<PlacedTile> fails Refusal {
   claim succeeds == (0.0 <= radius <= max_listed_radius)

@@ -1,10 +1,8 @@
-import hyperbolic { Board, BoardView, Line, Motion, Point, Tile, View, tolerance }
+import hyperbolic { Board, BoardView, Line, Motion, Point, View, tolerance }
 import math { pi }
 import random
 import ./samples { all_shapes, any_motion, any_point, tolerance_of, true_distance }
-import ./walks { any_view, turn }
-
-fn pentagon_view() -> BoardView { BoardView(Board(5, 4), Board(5, 4).home()) }
+import ./walks { any_view, carried, pentagon_view, turn }
 
 test "a click finds home, its neighbor, or a tile that's 20 steps away" {
   view = pentagon_view()
@@ -32,17 +30,6 @@ fn overshoot(board: Board, point: Point) -> F64 {
   corners = board.corners()
   sides = List.filled_by(board.p, i => Line.through(corners[i], corners[(i + 1) % board.p]))
   sides.map(side => -side.signed_distance_to(point)).max() else panic("a tile has sides")
-}
-
-// Takes a point from one tile's coordinates to another's, a crossing at a time.
-fn carried(board: Board, point: Point, from: Tile, to: Tile) -> Point {
-  var tile = from, moved = point
-  for side in board.route(from, to) {
-    crossing = board.cross(tile, side)
-    (tile, moved) = (crossing.tile, moved.moved(crossing.motion.inverse()))
-  }
-
-  moved
 }
 
 test "a click finds the tile that it's in, and where it is in that" (seed: u32) {

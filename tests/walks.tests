@@ -1,6 +1,6 @@
 // Walks over a board, for the tests.
 
-import hyperbolic { Board, BoardView, Crossing, Tile }
+import hyperbolic { Board, BoardView, Crossing, Point, Tile }
 import random { Rng }
 import ./samples { all_shapes, any_motion }
 
@@ -47,6 +47,17 @@ pub fn follow(board: Board, from: Tile, sides: [Int]) -> Tile {
   tile
 }
 
+// Takes a point from one tile's coordinates to another's, a crossing at a time.
+pub fn carried(board: Board, point: Point, from: Tile, to: Tile) -> Point {
+  var tile = from, moved = point
+  for side in board.route(from, to) {
+    crossing = board.cross(tile, side)
+    (tile, moved) = (crossing.tile, moved.moved(crossing.motion.inverse()))
+  }
+
+  moved
+}
+
 // Returns a tile that's this many steps from home.
 pub fn any_tile(edit rng: Rng, board: Board, steps: Int, bearing: Bearing = :random) -> Tile {
   follow(board, board.home(), outward_sides(edit rng, board, bearing, steps))
@@ -68,6 +79,8 @@ pub fn search_from(board: Board, start: Tile, count: Int) -> Map<Tile, Int> {
 
   found
 }
+
+pub fn pentagon_view() -> BoardView { BoardView(Board(5, 4), Board(5, 4).home()) }
 
 pub fn any_view(edit rng: Rng) -> BoardView {
   board = any_board(edit rng)

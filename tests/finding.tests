@@ -1,0 +1,160 @@
+// Finding a tile on the screen, given only the tile.
+
+import hyperbolic { Board, BoardView, Motion, Point, Tile, tolerance }
+import math { pi }
+import random { Rng }
+import ./samples { all_shapes, any_motion, any_point, between, tolerance_of, true_distance }
+import ./walks { Bearing, any_tile, any_view, carried, pentagon_view }
+
+// The ticket gives each of its distances and angles to within 1e-6.
+fn expect_at(view: BoardView, name: Str, point: Point, distance: F64, angle: F64) {
+  shown = view.point_on_screen(view.board.tile_named(name), point)
+  expect true_distance(shown, Point.center()).is_near(distance, 1e-6)
+  expect (shown.to_disk() - Point.polar(distance, angle).to_disk()).length() <= 1e-6
+}
+
+// Returns the name of a tile of {4, 5} that's this many steps along the x axis.
+fn along_axis(steps: Int) -> Text { "4,5:0" + "2".repeat(steps - 1) }
+
+test "a new view shows home at the center, and its neighbor on the x axis" {
+  view = pentagon_view()
+  expect_at(view, "5,4:0", Point.center(), 1.253739, 0.0)
+  expect view.point_on_screen(view.tile, Point.center()) == Point.center()
+  expect view.point_on_screen(Board(4, 5).home(), Point.center()) fails :other_board
+}
+
+test "a point appears whether or not it's inside its tile" {
+  expect_at(pentagon_view(), "5,4:0", Point.polar(0.5, 0.0), 0.753739, 0.0)
+  expect_at(pentagon_view(), "5,4:0", Point.polar(2.0, 0.0), 0.746261, pi)
+}
+
+test "the answers follow a move that changes the view's tile" {
+  var view = pentagon_view()
+  view.move(Motion.step(3.0, 2.0))
+  expect view.tile.name() == "5,4:432"
+  expect_at(view, "5,4:", Point.center(), 3.0, 2.0)
+
+  (tile, point) = (view.board.tile_named("5,4:1"), Point.polar(0.4, 1.0))
+  expect_at(view, "5,4:1", point, 3.887646, 1.952946)
+  spot = view.tile_under(view.point_on_screen(tile, point))
+  expect spot.tile == tile and true_distance(spot.point, point) <= 1e-12
+}
+
+test "the answers follow a mirroring and a turn" {
+  var view = pentagon_view()
+  view.move(Motion.mirror())
+  view.move(Motion.rotation(0.5))
+  expect_at(view, "5,4:1", Point.polar(0.4, 1.0), 1.116606, -0.500356)
+}
+
+test "heptagons appear in the right places, from home and from another tile" {
+  board = Board(7, 3)
+  view = BoardView(board, board.home())
+  expect_at(view, "7,3:0434343434", Point.center(), 10.667829, 0.113592)
+  expect_at(view, "7,3:0434343434", Point.polar(0.3, 2.0), 10.852342, 0.113582)
+
+  other = BoardView(board, board.tile_named("7,3:043"))
+  expect_at(other, "7,3:343", Point.center(), 6.369395, 0.085833)
+}
+
+fn expect_corners_as_listed(view: BoardView, radius: F64) {
+  for placed in view.tiles_within(radius) {
+    for corner in view.board.corners() {
+      shown = view.point_on_screen(placed.tile, corner)
+      expect true_distance(shown, corner.moved(placed.motion)) <= 1e-9
+    }
+  }
+}
+
+test "10,000 steps from home, tiles appear where they're listed" {
+  set_time_limit(120s)
+  board = Board(4, 5)
+  view = BoardView(board, board.tile_named(along_axis(10_000)))
+  expect_at(view, along_axis(9997), Point.center(), 3.183825, 0.0)
+  expect view.tiles_within(5.0).size == 373
+  expect_corners_as_listed(view, 5.0)
+}
+
+test "tiles appear where they're listed on every board, near home and along its seams" {
+  set_time_limit(120s)
+  var rng = random.new(1)
+  (steps, bearing) = each<(Int, Bearing)>((0, :random), (40, :left), (40, :right))
+  for (p, q) in all_shapes() {
+    board = Board(p, q)
+    var view = BoardView(board, any_tile(edit rng, board, steps, bearing))
+    view.move(any_motion(edit rng, 3.0))
+    expect_corners_as_listed(view, 4.0)
+  }
+}
+
+// Returns a point that's inside a tile, by enough that a click at the limit can tell.
+fn any_inner_point(edit rng: Rng, board: Board) -> Point {
+  (corners, side) = (board.corners(), rng.below(board.p))
+  edge = corners[side].toward(corners[(side + 1) % board.p], rng.float())
+  Point.center().toward(edge, if rng.chance(0.5) { 0.999 } else { between(edit rng, 0.0, 0.999) })
+}
+
+// Returns the tolerance that README.md goes by for a point of the screen.
+fn tolerance_on(view: BoardView, shown: Point) -> F64 {
+  from_anchor = true_distance(shown, Point.center().moved(view.motion()))
+  max(shown.tolerance(), 1e-12 + 4e-15 * from_anchor.cosh())
+}
+
+test "a click where a point inside a tile appears finds that tile and that point" (seed: u32) {
+  var rng = random.new(seed)
+  view = any_view(edit rng)
+  width = 2.0 * true_distance(view.board.corners()[0], Point.center())
+  for _ in 0..20 {
+    tile = view.tile_under(any_point(edit rng, 20.0 - width)).tile
+    point = any_inner_point(edit rng, view.board)
+    shown = view.point_on_screen(tile, point)
+    spot = view.tile_under(shown)
+    expect spot.tile == tile and true_distance(spot.point, point) <= 2.0 * tolerance_on(view, shown)
+  }
+}
+
+test "what's under a click appears there, even if its tile's center is out of range" (seed: u32) {
+  var rng = random.new(seed)
+  view = any_view(edit rng)
+  for _ in 0..20 {
+    click = any_point(edit rng)
+    spot = view.tile_under(click)
+    shown = view.point_on_screen(spot.tile, spot.point)
+    expect true_distance(shown, click) <= 2.0 * tolerance_on(view, click)
+  }
+}
+
+test "a place appears at the same point in any tile's coordinates" (seed: u32) {
+  var rng = random.new(seed)
+  view = any_view(edit rng)
+  for _ in 0..20 {
+    click = any_point(edit rng)
+    spot = view.tile_under(click)
+    other = BoardView(view.board, spot.tile).tile_under(any_point(edit rng, 13.0)).tile
+    point = carried(view.board, spot.point, spot.tile, other)
+    allowed = 2.0 * tolerance_on(view, click) + 4.0 * point.tolerance()
+    expect true_distance(view.point_on_screen(other, point), click) <= allowed
+  }
+}
+
+test "a point is refused by where it appears, and not by where its tile is" {
+  board = Board(4, 5)
+  var view = BoardView(board, board.home())
+  view.move(Motion.rotation(0.7))
+  spacing = 2.0 * ((pi / 5.0).cos() / (pi / 4.0).sin()).acosh()
+  for steps in 1..=50 {
+    tile = board.tile_named(along_axis(steps))
+    for back in -19..=19 {
+      (point, distance) = (Point.polar(F64(back), 0.0), F64(steps) * spacing - F64(back))
+      if distance > 20.0 {
+        expect view.point_on_screen(tile, point) fails :too_near_rim
+      } else {
+        shown = view.point_on_screen(tile, point)
+        expect true_distance(shown, Point.polar(distance, 0.7)) <= tolerance_of([shown, point])
+      }
+    }
+  }
+
+  far = board.tile_named(along_axis(each(100, 700, 10_000)))
+  expect view.point_on_screen(far, Point.polar(each(0.0, 20.0), 0.0)) fails :too_near_rim
+}
