@@ -5,6 +5,9 @@ part of hyperbolic
 // The largest radius that BoardView.tiles_within takes.
 pub const max_listed_radius = 10.0
 
+// A place that's higher than this on the hyperboloid is over 60 away, so it only has a direction.
+const remote_height = 1e27
+
 // A View whose anchor is always the tile under the screen's center. All of its numbers are relative
 // to that tile, so they're the same however far it is from home. If a call is refused, the view
 // stays as it was.
@@ -103,12 +106,25 @@ pub fn BoardView.point_on_screen(self, tile: Tile, point: Point) -> Point fails 
   lift(@place_on_screen(tile, point))
 }
 
-// The place may be out of range, as it may be on the way. The point is carried a crossing at a
-// time, since a far tile's combined motion could misplace a point that's far outside the tile.
+// Returns the angle from the screen's x axis to the way from its center to a tile's, from -pi to
+// pi. The tile can be any distance away.
+pub fn BoardView.direction_to(self, tile: Tile) -> F64 fails Refusal {
+  place = @place_on_screen(tile, Point.center())
+  is_centered = lift(place).coincides_with(Point.center()) catch _ { false }
+  if is_centered { fail :same_point }
+  place.y.atan2(place.x)
+}
+
+// The place may be out of range, and if it's remote then only its direction is right. The point is
+// carried a crossing at a time, since a far tile's combined motion could misplace it.
 fn BoardView.place_on_screen(self, start: Tile, point: Point) -> Vec2<F64> {
   var tile = start, place = point.to_hyperboloid()
   for side in @board.route(start, @tile) {
     place = @board.placement(side, tile.go_across(side)).inverse().carry(place)
+
+    // A shortest route never heads back toward a remote place. So drawing that in along its ray, to
+    // keep it from overflowing, leaves it out of range and in the same direction.
+    if place.z > remote_height { place = place * (remote_height / place.z) }
   }
 
   @view.motion.carry(place).xy()

@@ -3,7 +3,9 @@
 import hyperbolic { Board, BoardView, Motion, Point, Tile, tolerance }
 import math { pi }
 import random { Rng }
-import ./samples { all_shapes, any_motion, any_point, between, tolerance_of, true_distance }
+import ./samples {
+  all_shapes, angle_at_center, any_motion, any_point, between, tolerance_of, true_distance,
+}
 import ./walks { Bearing, any_tile, any_view, carried, pentagon_view }
 
 // The ticket gives each of its distances and angles to within 1e-6.
@@ -13,14 +15,40 @@ fn expect_at(view: BoardView, name: Str, point: Point, distance: F64, angle: F64
   expect (shown.to_disk() - Point.polar(distance, angle).to_disk()).length() <= 1e-6
 }
 
+fn expect_direction(view: BoardView, name: Str, angle: F64) {
+  expect view.direction_to(view.board.tile_named(name)).is_near(angle, 1e-6)
+}
+
 // Returns the name of a tile of {4, 5} that's this many steps along the x axis.
 fn along_axis(steps: Int) -> Text { "4,5:0" + "2".repeat(steps - 1) }
+
+fn axis_spacing() -> F64 { 2.0 * ((pi / 5.0).cos() / (pi / 4.0).sin()).acosh() }
 
 test "a new view shows home at the center, and its neighbor on the x axis" {
   view = pentagon_view()
   expect_at(view, "5,4:0", Point.center(), 1.253739, 0.0)
   expect view.point_on_screen(view.tile, Point.center()) == Point.center()
   expect view.point_on_screen(Board(4, 5).home(), Point.center()) fails :other_board
+}
+
+test "each neighbor has a direction, and the tile at the center has none" {
+  view = pentagon_view()
+  expect_direction(view, "5,4:0", 0.0)
+  expect_direction(view, "5,4:2", 2.513274)
+  expect_direction(view, "5,4:3", -2.513274)
+  expect view.direction_to(view.tile) fails :same_point
+  expect view.direction_to(Board(4, 5).home()) fails :other_board
+}
+
+test "the view's own tile has a direction, unless rounding could be all that puts it off center" {
+  var view = pentagon_view()
+  offset = each(2e-12, 1e-7, 0.5)
+  view.move(Motion.step(offset, -1.0))
+
+  // The move's own rounding is magnified in the direction of so near a point.
+  expect view.direction_to(view.tile).is_near(-1.0, 1e-15 / offset)
+  view.look_at(Point.center().moved(view.board.cross(view.tile, 3).motion))
+  expect view.direction_to(view.board.tile_named("5,4:3")) fails :same_point
 }
 
 test "a point appears whether or not it's inside its tile" {
@@ -33,6 +61,8 @@ test "the answers follow a move that changes the view's tile" {
   view.move(Motion.step(3.0, 2.0))
   expect view.tile.name() == "5,4:432"
   expect_at(view, "5,4:", Point.center(), 3.0, 2.0)
+  expect_direction(view, "5,4:", 2.0)
+  expect_direction(view, "5,4:1", 1.964779)
 
   (tile, point) = (view.board.tile_named("5,4:1"), Point.polar(0.4, 1.0))
   expect_at(view, "5,4:1", point, 3.887646, 1.952946)
@@ -44,6 +74,7 @@ test "the answers follow a mirroring and a turn" {
   var view = pentagon_view()
   view.move(Motion.mirror())
   view.move(Motion.rotation(0.5))
+  expect_direction(view, "5,4:1", -0.756637)
   expect_at(view, "5,4:1", Point.polar(0.4, 1.0), 1.116606, -0.500356)
 }
 
@@ -71,6 +102,8 @@ test "10,000 steps from home, tiles appear where they're listed" {
   board = Board(4, 5)
   view = BoardView(board, board.tile_named(along_axis(10_000)))
   expect_at(view, along_axis(9997), Point.center(), 3.183825, 0.0)
+  expect_direction(view, along_axis(10_000) + "1", pi / 2.0)
+  expect_direction(view, "4,5:", 0.0)
   expect view.tiles_within(5.0).size == 373
   expect_corners_as_listed(view, 5.0)
 }
@@ -141,11 +174,10 @@ test "a point is refused by where it appears, and not by where its tile is" {
   board = Board(4, 5)
   var view = BoardView(board, board.home())
   view.move(Motion.rotation(0.7))
-  spacing = 2.0 * ((pi / 5.0).cos() / (pi / 4.0).sin()).acosh()
   for steps in 1..=50 {
     tile = board.tile_named(along_axis(steps))
     for back in -19..=19 {
-      (point, distance) = (Point.polar(F64(back), 0.0), F64(steps) * spacing - F64(back))
+      (point, distance) = (Point.polar(F64(back), 0.0), F64(steps) * axis_spacing() - F64(back))
       if distance > 20.0 {
         expect view.point_on_screen(tile, point) fails :too_near_rim
       } else {
@@ -157,4 +189,68 @@ test "a point is refused by where it appears, and not by where its tile is" {
 
   far = board.tile_named(along_axis(each(100, 700, 10_000)))
   expect view.point_on_screen(far, Point.polar(each(0.0, 20.0), 0.0)) fails :too_near_rim
+}
+
+test "a tile that's out of range has the direction of the line that it's on" {
+  board = Board(4, 5)
+  var view = BoardView(board, board.home())
+  view.move(Motion.step(0.3, pi / 2.0))
+  for steps in [1, 18, 19, 20, 38, 39, 58, 59, 60, 100, 335, 670, 10_000] {
+    // The x axis is now 0.3 above the screen's center, and this solves the right triangle.
+    along = F64(steps) * axis_spacing()
+    expected = 0.3.sinh().atan2(along.tanh())
+    expect view.direction_to(board.tile_named(along_axis(steps))).is_near(expected, 1e-14)
+  }
+}
+
+test "a tile's direction is that of the point where its center appears" (seed: u32) {
+  var rng = random.new(seed)
+  view = any_view(edit rng)
+  for _ in 0..20 {
+    tile = view.tile_under(any_point(edit rng, 16.0)).tile
+    shown = view.point_on_screen(tile, Point.center())
+    if shown.coincides_with(Point.center()) {
+      expect view.direction_to(tile) fails :same_point
+      continue
+    }
+
+    angle = view.direction_to(tile)
+    expect -pi <= angle <= pi
+    expect angle_at_center(Point.polar(1.0, angle).to_disk(), shown.to_disk()).abs() <= 1e-14
+  }
+}
+
+// Follows the arrow until the tile is near, and then walks the rest of the way. The arrow mustn't
+// swing, since walking along a line through the center doesn't turn the picture.
+fn expect_straight_walk(take view: BoardView, tile: Tile) {
+  stride = 4.0
+  var angle = view.direction_to(tile)
+  for _ in 0..=2 * view.board.steps_between(view.tile, tile) {
+    left = true_distance(view.point_on_screen(tile, Point.center()), Point.center()) catch _ {
+      F64.infinity()
+    }
+
+    if left < stride + 1.0 {
+      view.move(Motion.step(-left, angle))
+      break
+    }
+
+    view.move(Motion.step(-stride, angle))
+    previous = replace(edit angle, view.direction_to(tile))
+    expect (angle - previous).cos() > 0.0 and (angle - previous).sin().abs() <= 1e-11
+  }
+
+  expect view.tile == tile and true_distance(view.focus(), Point.center()) <= 1e-11
+}
+
+test "walking toward a tile heads straight for its center, on every board and from far away" {
+  set_time_limit(120s)
+  var rng = random.new(3)
+  (from, to) = each<(Bearing, Bearing)>((:random, :random), (:left, :right), (:right, :left))
+  for (p, q) in all_shapes() {
+    board = Board(p, q)
+    var view = BoardView(board, any_tile(edit rng, board, 100, from))
+    view.move(any_motion(edit rng, 3.0))
+    expect_straight_walk(view, any_tile(edit rng, board, 100, to))
+  }
 }
