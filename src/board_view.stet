@@ -103,12 +103,26 @@ pub fn BoardView.tile_under(self, point: Point) -> Spot {
 // Takes a point in a tile's coordinates, which needn't be inside it, and returns where it appears.
 // It's refused if that's out of range, wherever the tile is.
 pub fn BoardView.point_on_screen(self, tile: Tile, point: Point) -> Point fails Refusal {
+  claim if @board.has(tile) { succeeds or fails :too_near_rim } else { fails :other_board }
+  claim if tile == @tile {
+    if point.moved(@motion()) returns shown { succeeds and result == shown } else { fails }
+  }
+
   lift(@place_on_screen(tile, point))
 }
 
 // Returns the angle from the screen's x axis to the way from its center to a tile's, from -pi to
 // pi. The tile can be any distance away.
 pub fn BoardView.direction_to(self, tile: Tile) -> F64 fails Refusal {
+  spec is_at_center =
+    @point_on_screen(tile, Point.center()) returns shown and shown.coincides_with(Point.center())
+
+  // No tile is too far away to point at.
+  claim if not @board.has(tile) { fails :other_board }
+  claim if @board.has(tile) {
+    if is_at_center { fails :same_point } else { succeeds }
+  }
+
   place = @place_on_screen(tile, Point.center())
   is_centered = lift(place).coincides_with(Point.center()) catch _ { false }
   if is_centered { fail :same_point }
@@ -118,8 +132,15 @@ pub fn BoardView.direction_to(self, tile: Tile) -> F64 fails Refusal {
 // The place may be out of range, and if it's remote then only its direction is right. The point is
 // carried a crossing at a time, since a far tile's combined motion could misplace it.
 fn BoardView.place_on_screen(self, start: Tile, point: Point) -> Vec2<F64> {
+  claim if @board.has(start) { succeeds } else { fails :other_board }
+  claim if succeeds and start == @tile {
+    identical(result, @motion().carry(point.to_hyperboloid()).xy())
+  }
+
   var tile = start, place = point.to_hyperboloid()
   for side in @board.route(start, @tile) {
+    invariant @board.has(tile)
+
     place = @board.placement(side, tile.go_across(side)).inverse().carry(place)
 
     // A shortest route never heads back toward a remote place. So drawing that in along its ray, to

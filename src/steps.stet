@@ -34,6 +34,8 @@ pub fn Board.route(self, from: Tile, to: Tile) -> List<Int> fails Refusal {
   claim succeeds == (@has(from) and @has(to))
   claim if succeeds { result.size == @steps_between(from, to) }
   claim if succeeds { result.all(side => 0 <= side < @p) }
+  claim if fails { fails :other_board }
+  claim if succeeds and from == to { result.is_empty() }
 
   var sides = List<Int>(), tile = from, twist = 0
   for at, step in @relative_to(from, to).steps() {
@@ -84,6 +86,8 @@ pub fn Board.tiles_within(self, start: Tile, steps: Int) -> List<Tile> fails Ref
 // Returns what a tile would be if the origin were home. It's found by walking from one to the
 // other, by way of the last tile that their ways from home share.
 fn Board.relative_to(self, origin: Tile, tile: Tile) -> Tile {
+  claim if succeeds and origin == tile { result.trail.size == 0 }
+
   @check_has(origin)
   @check_has(tile)
   (inward, outward) = (origin.steps(), tile.steps())
