@@ -36,7 +36,7 @@ The curvature is -1, angles are in radians, and y points up. A call whose answer
 | `View` | `new` | `move`, `drag`, `look_at`, `recenter`, `recenter_on`, `recenter_scene`, `motion`, `focus` |
 | `Board` | `Board(p, q)` | `corners`, `cross`, `steps_between`, `route`, `tiles_within` |
 | `Tile` | a board's `home`, `tile_named` or `cross` | `name` |
-| `BoardView` | `BoardView(board, tile)` | `move`, `drag`, `look_at`, `tile`, `motion()`, `focus()`, `tiles_within`, `tile_under` |
+| `BoardView` | `BoardView(board, tile)` | `move`, `drag`, `look_at`, `tile`, `motion()`, `focus()`, `tiles_within`, `tile_under`, `point_on_screen`, `direction_to` |
 
 Points, ideal points, lines and circles have `moved(motion)`. Lines, circles and segments have `to_disk()` and `to_half_plane()` for drawing, and `svg_path` writes any list of strokes as one path. `polygon_area` and `signed_polygon_area` take a list of vertices.
 
@@ -77,6 +77,45 @@ A view's accuracy doesn't depend on how far it is from home. Listed tiles meet t
 A tile that's `n` steps from home has a name of `n` digits, and comparing it, looking it up or finding a route takes time in proportion to that. A crossing usually doesn't, and tiles that are near each other share most of their memory. 10,000 steps from home, listing 400 tiles takes a few milliseconds.
 
 demo/main.stet walks 10,000 strides over a board of pentagons, and prints an SVG of where it ends up. Build it with `stet build demo/main.stet -o tmp/demo`, and run `tmp/demo > tmp/board.svg`.
+
+## Drawing a piece, and pointing at it
+A `BoardView` can find any tile of its board, without listing any. Both answers follow the picture as it is now, and a tile with another p or q is refused as `other_board`.
+
+```stet
+import geometry/hyperbolic { Board, BoardView, Circle, Motion, Point, Segment, Tile, svg_path }
+
+fn draw_piece(view: BoardView, tile: Tile) {
+  center = view.point_on_screen(tile, Point.center()) catch :too_near_rim { return }
+  dot = Circle(center, 0.3).to_disk()
+  Console.print("<circle cx='{dot.center.x}' cy='{dot.center.y}' r='{dot.radius}'/>")
+}
+
+fn draw_arrow(view: BoardView, tile: Tile) {
+  angle = view.direction_to(tile) catch :same_point { return }  // We're already there.
+  tip = Point.polar(0.8, angle)
+  tails = [Point.center(), Point.polar(0.6, angle - 0.2), Point.polar(0.6, angle + 0.2)]
+  strokes = tails.map(tail => Segment { from: tail, to: tip }.to_disk())
+  Console.print("<path fill='none' stroke='red' stroke-width='0.01' d='{svg_path(strokes)}'/>")
+}
+
+fn main() {
+  board = Board(5, 4)
+  rook = board.tile_named("5,4:1")
+  var view = BoardView(board, board.home())
+  view.move(Motion.step(3.0, 2.0))
+  draw_piece(view, rook)
+  draw_arrow(view, rook)
+
+  view.move(Motion.step(-1.0, view.direction_to(rook)))  // Walk toward it.
+}
+```
+
+- **`point_on_screen(tile, point)`** takes a point in the tile's coordinates, which needn't be inside it, and gives the point of the screen where that is. It's refused as `too_near_rim` if that's more than 20 from the screen's center, wherever the tile is.
+- **`direction_to(tile)`** is the angle of the straight way from the screen's center to the tile's, from -pi to pi, counterclockwise from the positive x axis. The tile can be any distance away. It's refused as `same_point` if the two centers coincide.
+
+A click where a point inside a tile appears finds that tile and that point, as accurately as any other click. A point that's far outside its tile can be off by a few times its own tolerance or such a click's, whichever is more. A direction is good to about 1e-13, divided by the distance if that's under 1. Paths that differ by so little still separate exponentially, so on a long walk, ask again as you go.
+
+Each call finds a route, so it takes up to about a millisecond if either the view or the tile is 10,000 steps from home.
 
 ## Where circles meet
 `intersections_with_line` and `intersections_with_circle` return a `Meeting` for each place where the shapes meet, so there are none, one or two. Each is either `:point(point)` or `:too_near_rim`. A line's are in the order that it reaches them, and a circle's start with the one on the right of the way to the other's center. Shapes that touch to within rounding give one, and a circle with itself is refused as `same_circle`.
@@ -173,6 +212,7 @@ A motion magnifies an end's error too, by up to `e^displacement`, and one motion
 - **Names.** A tile's name reads back as an equal tile on any board with its p and q, so unequal tiles of a board have different names. No other text is accepted.
 - **Steps.** A route has as many sides as `steps_between` says, and they all exist. A list of the tiles within some steps starts with the given one, and has at most a million. That the steps are the fewest, that a route arrives, and which tiles are listed or when there are too many, are only tested.
 - **Views of boards.** A refused call leaves a `BoardView` as it was, and `move` is accepted exactly when a `View` would accept it. After every call, the view finds its focus to be past no side of its tile, by a check that's only tested. A listing is refused exactly when the radius isn't from 0 to 10, and its motions' displacements are within the radius and in order. That it has every tile once, that they fit together, and what's under a click are only tested.
+- **Finding a piece.** Both questions are refused as `other_board` exactly when the tile has another p or q. Otherwise a point is only refused as `too_near_rim`, and a direction is refused exactly when the tile's center appears at a point that coincides with the screen's center, so never for being far away. A point of the view's own tile appears just where `motion()` takes it. Where other tiles' points appear, which of those are too near the rim, that a click there finds them, and every direction's value are only tested.
 
 ## What's checked at run time
 - That a cosine and a sine make a unit vector, whenever an angle is given. The proofs about motions and ideal points rest on this, since the prover can't follow those functions.
@@ -184,4 +224,4 @@ A failure of either would be a panic.
 ## What's only tested
 The values themselves are tested on random figures: that motions preserve distance, that conversions come back to the same point, that distances, angles, areas and intersections are right, that strokes follow their lines in the disk and the half-plane, that an SVG path draws each one where it is, that combined motions and a line's ends and class are as good as their "How far to trust" sections say, and that a recentered view stays accurate. Most of those figures go out to the limit, or as near as their size allows. The references are a separate distance formula, the textbook matrices, and figures whose answers are known.
 
-Every board is tested at home and far from it. Which tile a walk reaches is compared with the board's symmetries as exact matrices modulo a prime, and steps with a plain search. test/largest.stet runs the largest listings, and times one, 10,000 steps from home.
+Every board is tested at home and far from it. Which tile a walk reaches is compared with the board's symmetries as exact matrices modulo a prime, and steps with a plain search. test/largest.stet runs the largest listings, and times one, 10,000 steps from home. It also finds tiles from a million steps away. Where a point appears is compared with listings and clicks, and a direction is tested by walking that way until the tile is reached.
