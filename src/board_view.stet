@@ -139,8 +139,6 @@ fn BoardView.place_on_screen(self, start: Tile, point: Point) -> Vec2<F64> {
 
   var tile = start, place = point.to_hyperboloid()
   for side in @board.route(start, @tile) {
-    invariant @board.has(tile)
-
     place = @board.placement(side, tile.go_across(side)).inverse().carry(place)
 
     // A shortest route never heads back toward a remote place. So drawing that in along its ray, to
