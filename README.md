@@ -198,28 +198,37 @@ In the half-plane, a semicircle that's over a billion wide may draw as a vertica
 A motion magnifies an end's error too, by up to `e^displacement`, and one motion after another can compound that. So move the original line by a combined motion, and don't keep moving the result. Ends that are identical stay identical.
 
 ## What's proved
+The proofs cover limits, refusals, and answers agreeing with each other. **That a distance, an angle, a position or a motion has the right value is only tested.** So where a rule below speaks of a distance, or of a moved point, it means the one that this package computes.
+
 - **Points.** Every `Point` has finite coordinates and is within the limit. `from_disk` accepts all coordinates more than 4.2e-9 inside the rim, and none within 4e-9 of it. `to_disk` always lands inside the rim. Every `IdealPoint` is on the rim, to within 2e-15.
-- **Motions.** However a `Motion` was made or combined, its numbers are finite, its two turns have a length of 1 to within 2e-15, and its slide is at most a hair over 40. So it can't drift away from being a motion. `step` and `then` refuse a longer slide, and translations, rotations and reflections never need one. That applying one rounds within the tolerance is only tested.
-- **Classes.** Two lines get exactly one class, which is the same whichever is given first, and whichever way each runs. A line is equal to itself. Lines with an identical end are equal or meet at infinity. Lines only meet at infinity if an end of each has the same coordinates to within 3e-9, and are only equal if both ends do. Telling crossing from diverging is only tested.
-- **What follows from a class.** Lines have a crossing angle exactly when they're classed as crossing, and a shared end exactly when they're classed as meeting at infinity. `intersection` returns none exactly when they aren't classed as crossing.
+- **Motions.** A `Motion` can't drift away from being a motion, however many it was combined from. It's always a slide of at most a hair over 40, between two turns whose scale is 1 to within 2e-15, and perhaps a mirroring. Translations, rotations and reflections are never too long to make. That moving points keeps their distance within the tolerance is only tested.
+- **Classes.** Two lines get exactly one class, which is the same whichever is given first, and whichever way each runs. A line is equal to itself, and lines with an identical end are equal or meet at infinity. Lines only meet at infinity if they have an end in common, to within 3e-9 in each of the disk's coordinates, and are only equal if they have both. Telling crossing from diverging is only tested, and so is recognizing an end that differs by rounding.
+- **What follows from a class.** Lines have a crossing angle exactly when they're classed as crossing, and a shared end exactly when they're classed as meeting at infinity. `intersection` returns none exactly when they aren't classed as crossing. That it only refuses a crossing that's too near the rim is only tested.
 - **Lines.** If two points give a line or a bisector, they give the same one reversed in the other order.
-- **Straight lines.** These draw in the disk as straight: a line whose ends are opposite to within 1e-7, a line through two points whose hyperboloid coordinates are exactly in line with the center (as when one is the center), a line from the center toward an ideal point, and a segment to or from the center. The other ways to make a line through the center are only tested, and so is that any other line is an arc.
-- **Circles.** Asking where a circle meets a line is never refused, and asking where it meets a circle is only refused if their centers coincide and their radii are within 1e-6. There are at most two entries. There's at least one if the line comes within the radius, or if the centers' distance is from the radii's difference to their sum, and there are two if that's so with more than 1e-6 to spare. These go by `distance_to`, whose answers are only tested. So is where each point is, their order, that a point in range isn't reported as too near the rim, and that shapes which are apart give none.
-- **Areas.** Fewer than three vertices have an area of 0. Other areas are only tested.
-- **Views.** A refused call leaves a `View` as it was, and its `focus` is always the center moved by the inverse of its `motion`. `move` is accepted exactly when the combined motion and that focus are in range. `recenter` changes to the nearest neighbor if that's nearer than the anchor by more than 1e-6, and otherwise changes nothing. These go by `then`, `moved` and `displacement`, whose answers are only tested.
-- **Boards.** A board is accepted exactly when its p and q are as above. Crossing is refused exactly when the side doesn't exist or the tile has another p or q, and steps and routes exactly when a tile does.
-- **Tiles.** On every board, and at any distance from home, crossing back by the side that you entered reaches an equal tile, by the side that you left. Turning 1 for q crossings also reaches an equal tile, with its sides numbered as before. Any two routes to a place differ only by those two things, so they reach the same tile. That two places are never the same tile is only tested, and so are the corners and the motions.
+- **Straight lines.** These draw as straight in the disk:
+  - a line whose ends are opposite, to within 1e-7
+  - a line through two points whose hyperboloid coordinates are exactly in line with the center, as when one is the center
+  - a line from the center toward an ideal point
+  - a segment to or from the center
+
+  That other lines through the center are straight, and that the rest are arcs, is only tested.
+- **Circles.** Asking where a circle meets a line is never refused. Asking where it meets a circle is only refused if their centers coincide and their radii are within 1e-6. An answer has at most two entries. It has at least one if the shapes touch or cross, going by their distances and radii, and two if they cross with more than 1e-6 to spare. The entries' order is only tested. So is that a point in range isn't reported as too near the rim, and that shapes which are apart give none.
+- **Areas.** Fewer than three vertices have an area of 0.
+- **Views.** A refused call leaves a `View` as it was. Its `focus` is always the center moved by the inverse of its `motion`. `move` is accepted exactly when the combined motion and the new focus are in range. `recenter` changes to the nearest neighbor if that's nearer than the anchor by more than 1e-6, and otherwise changes nothing.
+- **Boards.** A board is accepted exactly when p and q are from 3 to 12, and (p − 2)(q − 2) is over 4. `cross`, `steps_between` and `route` refuse a tile from a board with another p or q, and `cross` refuses a side that doesn't exist. They refuse nothing else.
+- **Tiles.** On every board, and at any distance from home, two round trips end on the tile where they began, with its sides numbered as before. One is crossing a side and crossing back. The other is going around a corner, in q crossings. It follows that every route to a place reaches the same tile, since routes differ only by such trips, but that last step is an argument and not a checked proof. That two places are never the same tile is only tested.
 - **Names.** A tile's name reads back as an equal tile on any board with its p and q, so unequal tiles of a board have different names. No other text is accepted.
 - **Steps.** A route has as many sides as `steps_between` says, and they all exist. A list of the tiles within some steps starts with the given one, and has at most a million. That the steps are the fewest, that a route arrives, and which tiles are listed or when there are too many, are only tested.
-- **Views of boards.** A refused call leaves a `BoardView` as it was, and `move` is accepted exactly when a `View` would accept it. After every call, the view finds its focus to be past no side of its tile, by a check that's only tested. A listing is refused exactly when the radius isn't from 0 to 10, and its motions' displacements are within the radius and in order. That it has every tile once, that they fit together, and what's under a click are only tested.
-- **Finding a piece.** Both questions are refused as `other_board` exactly when the tile has another p or q. Otherwise a point is only refused as `too_near_rim`, and a direction is refused exactly when the tile's center appears at a point that coincides with the screen's center, so never for being far away. A point of the view's own tile appears just where `motion()` takes it. Where other tiles' points appear, which of those are too near the rim, that a click there finds them, and every direction's value are only tested.
+- **Views of boards.** A refused call leaves a `BoardView` as it was, and `move` is accepted exactly when a `View` would accept it. After every call, the screen's center is on the view's tile, going by a check of the tile's sides. That check is only tested, and so is that the picture moves as you asked, and stays put when the view changes tile.
+- **Tiles on the screen.** A view's listing is refused exactly when the radius isn't from 0 to 10. The tiles that it lists are within the radius, nearest first. That it has every such tile once, that they fit together, and what's under a click are only tested.
+- **Finding a piece.** `point_on_screen` and `direction_to` are refused as `other_board` exactly when the tile has another p or q. Otherwise a point is only refused as `too_near_rim`, and a direction exactly when `point_on_screen` puts the tile's center at the screen's center, going by `coincides_with`. A point of the view's own tile appears just where `motion()` takes it. For other tiles, where a point appears and whether it's too near the rim are only tested, and so is that a far tile always has a direction.
 
 ## What's checked at run time
 - That a cosine and a sine make a unit vector, whenever an angle is given. The proofs about motions and ideal points rest on this, since the prover can't follow those functions.
 - That a nearer anchor is in range, on every call of `recenter`.
 - That a board's corners, the tiles that a `BoardView` passes or lists, and a point within a tile are in range.
 
-A failure of either would be a panic.
+If any of these failed, the call would panic.
 
 ## What's only tested
 The values themselves are tested on random figures: that motions preserve distance, that conversions come back to the same point, that distances, angles, areas and intersections are right, that strokes follow their lines in the disk and the half-plane, that an SVG path draws each one where it is, that combined motions and a line's ends and class are as good as their "How far to trust" sections say, and that a recentered view stays accurate. Most of those figures go out to the limit, or as near as their size allows. The references are a separate distance formula, the textbook matrices, and figures whose answers are known.
