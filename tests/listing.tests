@@ -1,9 +1,10 @@
 // The tiles that a view of a board lists.
 
 import hyperbolic { Board, BoardView, PlacedTile, Point, tolerance }
+import math { pi }
 import random
 import ./samples { all_shapes, any_motion, any_point, between, true_distance }
-import ./walks { Bearing, any_tile, any_view, turn }
+import ./walks { Bearing, any_tile, any_view, pentagon_view, turn }
 
 fn PlacedTile.center(self) -> Point { Point.center().moved(@motion) }
 
@@ -23,9 +24,42 @@ test "a view of pentagons lists 311 tiles at home, and 290 after a long look" {
 
 test "a radius has to be from 0 to 10" {
   view = BoardView(Board(12, 12), Board(12, 12).home())
-  expect view.tiles_within(each(-1.0, 10.5)) fails :radius_out_of_range
+  expect view.tiles_within(each(-1.0, 10.0000001, 10.5)) fails :radius_out_of_range
   expect view.tiles_within(each(F64.nan(), F64.infinity())) fails :not_finite
   expect view.tiles_within(10.0) succeeds
+}
+
+test "the distance between neighbors lists a heptagon and its seven neighbors" {
+  board = Board(7, 3)
+  view = BoardView(board, board.home())
+  listed = view.tiles_within(1.0905496635070862).map(placed => placed.tile)
+  expect listed.size == 8 and listed[0] == board.home()
+  expect Set.of(listed) == Set.of(board.tiles_within(board.home(), 1))
+  expect view.tiles_within(1.09054) is [only] and only.tile == board.home()
+}
+
+test "on every board, the distance between neighbors lists them all" {
+  expect all_shapes().size == 92
+  for (p, q) in all_shapes() {
+    board = Board(p, q)
+    radius = 2.0 * ((pi / F64(q)).cos() / (pi / F64(p)).sin()).acosh()
+    expect BoardView(board, board.home()).tiles_within(radius).size == p + 1
+  }
+}
+
+test "from a corner, the distance to a center lists the four pentagons that meet there" {
+  var view = pentagon_view()
+  view.look_at(view.board.corners()[2])
+  names = view.tiles_within(0.8424820814620074).map(placed => placed.tile.name())
+  expect names.sorted() == ["5,4:", "5,4:1", "5,4:2", "5,4:21"]
+  expect view.tiles_within(0.84247).is_empty()
+}
+
+test "the distance between neighbors lists them 10,000 steps from home" {
+  board = Board(4, 5)
+  view = BoardView(board, board.tile_named("4,5:0" + "2".repeat(9999)))
+  expect view.tiles_within(1.0612750619050357).size == 5
+  expect view.tiles_within(1.06127).size == 1
 }
 
 test "a view follows a walk of 10,000 steps, sees there what it saw at home, and comes back" {
