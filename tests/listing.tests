@@ -1,10 +1,10 @@
 // The tiles that a view of a board lists.
 
-import hyperbolic { Board, BoardView, PlacedTile, Point, tolerance }
+import hyperbolic { Board, BoardView, PlacedTile, Point, Tile, tolerance }
 import math { pi }
-import random
+import random { Rng }
 import ./samples { all_shapes, any_motion, any_point, between, true_distance }
-import ./walks { Bearing, any_tile, any_view, pentagon_view, turn }
+import ./walks { Bearing, any_board, any_tile, any_view, pentagon_view, turn }
 
 fn PlacedTile.center(self) -> Point { Point.center().moved(@motion) }
 
@@ -141,6 +141,62 @@ test "that's so out to the largest radius" {
   var rng = random.new(2), view = BoardView(board, any_tile(edit rng, board, 100))
   view.look_at(board.corners()[1])
   expect_tiles_to_fit(view, 10.0)
+}
+
+// This goes by the tile's route, and not by a listing.
+fn distance_of(view: BoardView, tile: Tile) -> F64 {
+  true_distance(view.point_on_screen(tile, Point.center()), Point.center())
+}
+
+// Lists with a radius that just reaches a tile, and one that's just over the tolerance short of it.
+fn expect_radius_to_decide(view: BoardView, target: Tile) {
+  reach = distance_of(view, target)
+  listed = Set.of(view.tiles_within(reach).map(placed => placed.tile))
+  expect listed.has(target)
+  for tile in view.board.tiles_within(view.tile, 2) {
+    // The distances of tiles that tie can differ by this much rounding.
+    if distance_of(view, tile) <= reach + 1e-12 { expect listed.has(tile) }
+  }
+
+  short = reach - 1.0001e-6
+  if short < 0.0 { return }
+  for placed in view.tiles_within(short) {
+    expect true_distance(placed.center(), Point.center()) <= short + 1e-6
+  }
+}
+
+// Tiles tie when they're seen from a center, a corner or the middle of a side. The screen's center
+// can also be just over a side, where the view's own tile isn't quite the nearest.
+fn any_focus(edit rng: Rng, board: Board) -> Point {
+  corners = board.corners()
+  side = rng.below(board.p)
+  edge = corners[side].toward(corners[(side + 1) % board.p], F64(rng.below(2)) / 2.0)
+  match rng.below(5) {
+    0 => Point.center().moved(board.cross(board.home(), side).motion)
+    1 | 2 => edge
+    3 => Point.center().toward(edge, 1.0 + 10.0.pow(between(edit rng, -13.0, -6.0)))
+    else => any_point(edit rng, 5.0)
+  }
+}
+
+test "a listing has every tile that its radius reaches, and none 1e-6 beyond" (seed: u32) {
+  var rng = random.new(seed)
+  board = any_board(edit rng)
+  var view = BoardView(board, any_tile(edit rng, board, rng.below(100)))
+  view.move(any_motion(edit rng, 0.0))
+  view.look_at(any_focus(edit rng, board))
+  for reach in [0.0, 1.0, 2.0, 4.0] {
+    expect_radius_to_decide(view, view.tile_under(any_point(edit rng, reach)).tile)
+  }
+}
+
+test "that's so for the farthest tile that can be listed" {
+  set_time_limit(120s)
+  board = each(Board(3, 12), Board(12, 12))
+  var view = BoardView(board, board.home())
+  view.look_at(board.corners()[1])
+  farthest = view.tiles_within(10.0).last() else panic("there are tiles within 10")
+  expect_radius_to_decide(view, farthest.tile)
 }
 
 test "whatever's under a click is listed, and is drawn there" (seed: u32) {
