@@ -16,6 +16,7 @@ There are none.
 10. The tiles that a view lists fit together with no gap or overlap, and a click inside one finds that tile, as accurately far from home as at home.
 11. A piece is drawn on its own tile. A click where a point inside a tile appears finds that tile and that point, as accurately as any other click.
 12. An arrow points at its tile. If I walk that way, I head straight for the tile's center.
+13. A view's listing has every tile whose center is within its radius, ties included, and none that's over 1e-6 beyond it.
 
 ## Other rules
 - A point is too near the rim if it's more than 20 from the center, and the spec's "tolerance" is 1e-6.

@@ -70,7 +70,7 @@ fn main() {
 - **Crossing.** `board.cross(tile, side)` gives the neighbor as `tile`, its side that you enter as `entered_by`, and the `motion` from its coordinates to those of the tile that you left.
 - **Names.** A name is p and q, and then a hex digit for each side on one fixed way from home, as in `7,3:043`. Home's is `7,3:`. `board.tile_named(text)` accepts only what `name()` gives, and a board refuses the names and tiles of one with another p or q.
 - **Steps.** `steps_between(a, b)` is the fewest crossings, and `route(a, b)` is that many sides to cross in turn. `board.tiles_within(tile, n)` lists the tiles within `n` steps, fewest first, and is refused if `n` is negative or there'd be over a million.
-- **Views.** A `BoardView` always stands on the `tile` under the screen's center. `look_at` takes a point in that tile's coordinates, and a move is refused if it would take that tile more than 20 from the screen's center, which one of 16 or less never does. `view.tiles_within(radius)` takes a radius from 0 to 10, and lists the tiles whose centers are that near, nearest first. `tile_under` takes any point of the screen.
+- **Views.** A `BoardView` always stands on the `tile` under the screen's center. `look_at` takes a point in that tile's coordinates, and a move is refused if it would take that tile more than 20 from the screen's center, which one of 16 or less never does. `view.tiles_within(radius)` takes a radius from 0 to 10, and lists the tiles whose centers are that near, nearest first. It has every tile that's exactly at the radius, so you needn't add a margin. It may have one that's up to 1e-6 beyond, and never one that's farther. `tile_under` takes any point of the screen.
 
 A view's accuracy doesn't depend on how far it is from home. Listed tiles meet to within 1e-8. The point that `tile_under` gives is good to about twice the tolerance of a point that's as far out as the click is from the screen's center or from the center of the view's tile, whichever is more. For the largest tiles, that can be over 1e-6 for a click beyond 16.
 
@@ -220,7 +220,7 @@ The proofs cover limits, refusals, and answers agreeing with each other. **That 
 - **Names.** A tile's name reads back as an equal tile on any board with its p and q, so unequal tiles of a board have different names. No other text is accepted.
 - **Steps.** A route has as many sides as `steps_between` says, and they all exist. A list of the tiles within some steps starts with the given one, and has at most a million. That the steps are the fewest, that a route arrives, and which tiles are listed or when there are too many, are only tested.
 - **Views of boards.** A refused call leaves a `BoardView` as it was, and `move` is accepted exactly when a `View` would accept it. After every call, the screen's center is on the view's tile, going by a check of the tile's sides. That check is only tested, and so is that the picture moves as you asked, and stays put when the view changes tile.
-- **Tiles on the screen.** A view's listing is refused exactly when the radius isn't from 0 to 10. The tiles that it lists are within the radius, nearest first. That it has every such tile once, that they fit together, and what's under a click are only tested.
+- **Tiles on the screen.** A view's listing is refused exactly when the radius isn't from 0 to 10. The tiles that it lists are at most 1e-6 beyond the radius, nearest first. That it has every tile within the radius once, ties included, that they fit together, and what's under a click are only tested.
 - **Finding a piece.** `point_on_screen` and `direction_to` are refused as `other_board` exactly when the tile has another p or q. Otherwise a point is only refused as `too_near_rim`, and a direction exactly when `point_on_screen` puts the tile's center at the screen's center, going by `coincides_with`. A point of the view's own tile appears just where `motion()` takes it. For other tiles, where a point appears and whether it's too near the rim are only tested, and so is that a far tile always has a direction.
 
 ## What's checked at run time

@@ -5,6 +5,10 @@ part of hyperbolic
 // The largest radius that BoardView.tiles_within takes.
 pub const max_listed_radius = 10.0
 
+// A listing reaches this far past its radius, so that rounding can't leave out a tile that's
+// exactly at it. The other half of the tolerance is room for the rounding of one that's beyond.
+const listing_margin = tolerance / 2.0
+
 // A place that's higher than this on the hyperboloid is over 60 away, so it only has a direction.
 const remote_height = 1e27
 
@@ -149,10 +153,14 @@ fn BoardView.place_on_screen(self, start: Tile, point: Point) -> Vec2<F64> {
   @view.motion.carry(place).xy()
 }
 
-// Returns each tile whose center is within a radius of the screen's center, nearest first.
+// Returns each tile whose center is within a radius of the screen's center, or exactly at it,
+// nearest first. It may also return one that's up to the tolerance beyond.
 pub fn BoardView.tiles_within(self, radius: F64) -> List<PlacedTile> fails Refusal {
   claim succeeds == (0.0 <= radius <= max_listed_radius)
-  claim if succeeds { result.all(placed => placed.motion.displacement() <= radius) }
+  claim if succeeds {
+    result.all(placed => placed.motion.displacement() <= radius + tolerance)
+  }
+
   claim if succeeds {
     result.map(placed => placed.motion.displacement()).is_sorted()
   }
@@ -170,7 +178,7 @@ pub fn BoardView.tiles_within(self, radius: F64) -> List<PlacedTile> fails Refus
   while waiting.pop_front() is some((placed, relative)) {
     invariant waiting.all(((each, _)) => @board.has(each.tile))
 
-    if not (placed.motion.displacement() <= radius) { continue }
+    if not (placed.motion.displacement() <= radius + listing_margin) { continue }
     for side in 0..@board.p {
       var next = relative
       relative_side = next.leave_by(side)

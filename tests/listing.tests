@@ -102,13 +102,13 @@ fn expect_tiles_to_fit(view: BoardView, radius: F64) {
   var previous = 0.0
   for placed in listed {
     distance = true_distance(placed.center(), Point.center())
-    expect previous - 1e-9 <= distance <= radius + 1e-9
+    expect previous - 1e-9 <= distance <= radius + 1e-6
     previous = distance
     for side in 0..board.p {
       crossing = board.cross(placed.tile, side)
       motion = motions.get(crossing.tile) else {
         center = Point.center().moved(crossing.motion).moved(placed.motion)
-        expect true_distance(center, Point.center()) >= radius - 1e-9
+        expect true_distance(center, Point.center()) > radius
         continue
       }
 
