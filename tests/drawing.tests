@@ -338,6 +338,35 @@ test "an SVG path of a tree's two branches draws each from the root" {
   expect svg_path([:straight(root, right), :straight(root, up)]) == "M0 0L0.5 0M0 0L0 0.5"
 }
 
+test "an SVG path lifts the pen between small strokes by the half-plane's axis" {
+  strokes = [0.0, 5e-7].map(x => {
+    Segment {
+      from: Point.from_half_plane(x, 1e-7),
+      to: Point.from_half_plane(x, 2e-7),
+    }.to_half_plane()
+  })
+
+  expect svg_path(strokes) == "M0 1e-7L0 2e-7M5e-7 1e-7L5e-7 2e-7"
+}
+
+test "an SVG path lifts the pen between small strokes by the disk's rim" {
+  strokes = [0.0, 5e-7].map(angle => {
+    Segment { from: Point.polar(16.0, angle), to: Point.polar(17.0, angle) }.to_disk()
+  })
+
+  expect svg_path(strokes).count("M") == 2
+}
+
+test "a small triangle stays in one piece, and so do long strokes that nearly meet" {
+  corners = [(0.0, 1e-7), (5e-7, 1e-7), (5e-7, 2e-7)].map(((x, y)) => Point.from_half_plane(x, y))
+  sides = List.filled_by(3, i => Segment { from: corners[i], to: corners[(i + 1) % 3] })
+  expect svg_path(sides.map(side => side.to_half_plane())).count("M") == 1
+
+  out = Segment { from: Point.from_disk(0.0, 0.0), to: Point.from_disk(0.5, 0.0) }
+  across = Segment { from: Point.from_disk(0.5000001, 0.0), to: Point.from_disk(0.0, 0.5) }
+  expect svg_path([out.to_disk(), across.to_disk()]).count("M") == 1
+}
+
 // Follows a path as a pen would, and returns where each thing that it draws starts and ends.
 fn drawn_by(path: Str) -> List<(Vec2<F64>, Vec2<F64>)> {
   var pen = vec2(F64.nan(), F64.nan()), drawn = List<(Vec2<F64>, Vec2<F64>)>()
