@@ -2,8 +2,8 @@ import hyperbolic { Arc, Circle, IdealPoint, Line, Motion, Point, Segment, Strok
 import math { pi }
 import random
 import ./samples {
-  angle_at_center, any_angle, any_column, any_distinct_pair, any_length, any_motion_for, any_pair,
-  any_point, between, rounds, tolerance_of, true_distance, x_axis,
+  angle_at_center, any_angle, any_column, any_distinct_pair, any_length, any_motion, any_motion_for,
+  any_pair, any_point, between, rounds, tolerance_of, true_distance, x_axis,
 }
 import vectors { Vec2, vec2 }
 
@@ -382,22 +382,74 @@ fn drawn_by(path: Str) -> List<(Vec2<F64>, Vec2<F64>)> {
   drawn
 }
 
+fn ends_of(stroke: Stroke) -> (Vec2<F64>, Vec2<F64>) {
+  match stroke {
+    :straight(from, to) => (from, to)
+    :arc(arc) => (arc.from, arc.to)
+  }
+}
+
+fn span(from: Vec2<F64>, to: Vec2<F64>) -> F64 { (to.x - from.x).hypot(to.y - from.y) }
+
+fn expect_strokes_in_place(strokes: [Stroke]) {
+  drawn = drawn_by(svg_path(strokes))
+  expect drawn.size == strokes.size
+  for i, stroke in strokes {
+    (from, to) = ends_of(stroke)
+    expect span(drawn[i].0, from) <= 1e-6 * max(1.0, from.y) and drawn[i].1 == to
+    expect span(drawn[i].0, from) <= span(from, to) / 1000.0
+  }
+}
+
 test "an SVG path draws every stroke between its own ends" (seed: u32) {
   var rng = random.new(seed)
   nodes = List.filled_by(6, _ => any_point(edit rng))
   edges =
     List.filled_by(rounds, _ => Segment { from: nodes[rng.below(6)], to: nodes[rng.below(6)] })
   strokes = each(edges.map(edge => edge.to_disk()), edges.map(edge => edge.to_half_plane()))
-  drawn = drawn_by(svg_path(strokes))
-  expect drawn.size == strokes.size
-  for i, stroke in strokes {
-    (from, to) = match stroke {
-      :straight(from, to) => (from, to)
-      :arc(arc) => (arc.from, arc.to)
+  expect_strokes_in_place(strokes)
+}
+
+test "that's so for a cluster of small strokes, anywhere out to the rim" (seed: u32) {
+  var rng = random.new(seed)
+  (place, size) = (any_motion(edit rng, 18.0), 10.0.pow(-any_length(edit rng, 9.0)))
+  edges = List.filled_by(rounds, _ => {
+    Segment {
+      from: any_point(edit rng, size).moved(place),
+      to: any_point(edit rng, size).moved(place),
+    }
+  })
+
+  expect_strokes_in_place(edges.map(edge => edge.to_disk()))
+  expect_strokes_in_place(edges.map(edge => edge.to_half_plane()))
+}
+
+test "a stroke of any size is joined just when the gap is within both limits" (seed: u32) {
+  var rng = random.new(seed)
+  for _ in 0..rounds {
+    length = 10.0.pow(between(edit rng, -1.0, 1.0) * if rng.chance(0.8) { 9.0 } else { 250.0 })
+    from = vec2(0.0, length * between(edit rng, -2.0, 2.0))
+    to = from + IdealPoint.at(any_angle(edit rng)).to_disk() * length
+
+    // A semicircle is longer than the way straight from end to end, which is what counts.
+    stroke: Stroke = if rng.chance(0.5) {
+      :straight(from, to)
+    } else {
+      :arc(Arc { from, to, center: from.mix(to, 0.5), radius: length / 2.0, sweep: pi })
     }
 
-    expect (drawn[i].0 - from).length() <= 1e-6 * max(1.0, from.y) and drawn[i].1 == to
+    limit = min(1e-6 * max(1.0, from.y), length / 1000.0)
+    for (share, pieces) in [(0.0, 1), (0.99, 1), (1.01, 2)] {
+      pen = vec2(limit * share, from.y)
+      expect svg_path([:straight(vec2(0.5, 0.5), pen), stroke]).count("M") == pieces
+    }
   }
+}
+
+test "a stroke of no length is only joined to an identical end" {
+  (start, end, beside) = (vec2(0.0, 0.0), vec2(0.5, 0.0), vec2(0.5, 1e-200))
+  expect svg_path([:straight(start, end), :straight(end, end)]) == "M0 0L0.5 0L0.5 0"
+  expect svg_path([:straight(start, end), :straight(beside, beside)]).count("M") == 2
 }
 
 // A break in an outline would spoil its fill.
