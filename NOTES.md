@@ -17,6 +17,7 @@ There are none.
 11. A piece is drawn on its own tile. A click where a point inside a tile appears finds that tile and that point, as accurately as any other click.
 12. An arrow points at its tile. If I walk that way, I head straight for the tile's center.
 13. A view's listing has every tile whose center is within its radius, ties included, and none that's over 1e-6 beyond it.
+14. An SVG path never moves a stroke's start by more than a thousandth of that stroke's length.
 
 ## Other rules
 - A point is too near the rim if it's more than 20 from the center, and the spec's "tolerance" is 1e-6.
@@ -36,7 +37,6 @@ There are none.
 - Asking where a circle meets itself is refused.
 - A polygon with fewer than three vertices has an area of 0. If its sides cross, each region counts by how often the boundary winds around it.
 - A line within 1e-6 of the center draws as straight, and so does any segment whose arc would turn by less than 2e-6 radians.
-- An SVG path joins a stroke to the one before if they're within 1e-6 in the picture (times y, above 1 in the half-plane), and otherwise lifts the pen.
 - A view refuses a move that would leave its anchor more than 20 from the screen's center. On a tie between anchors, it keeps the one that it has.
 - A board has p-sided tiles, q at each corner. It's refused unless both are from 3 to 12, and (p − 2)(q − 2) is over 4.
 - On every tile but home, side 0 leads one step nearer to home.

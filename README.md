@@ -40,6 +40,12 @@ The curvature is -1, angles are in radians, and y points up. A call whose answer
 
 Points, ideal points, lines and circles have `moved(motion)`. Lines, circles and segments have `to_disk()` and `to_half_plane()` for drawing, and `svg_path` writes any list of strokes as one path. `polygon_area` and `signed_polygon_area` take a list of vertices.
 
+`svg_path` joins a stroke to the one before, so that an outline can be filled, if the gap between them in the picture is within both of these:
+- 1e-6, which is multiplied by y where the stroke starts above y = 1 in the half-plane
+- a thousandth of the stroke's own length, taken straight from end to end
+
+Otherwise the pen lifts. So a path never moves a stroke's start by more than a thousandth of its length. Identical ends are always joined, so to be sure that an outline with very short sides stays in one piece, use the same `Point` for both sides of each corner.
+
 ## Game boards
 `Board(p, q)` is tiled by regular p-sided tiles, q at each corner. Both are from 3 to 12, and (p − 2)(q − 2) is over 4. A `Tile` holds no coordinates, so it's exact however far it is from home. Compare tiles with `==`, use them as keys, and save them by `name()`.
 

@@ -70,8 +70,8 @@ pub fn IdealPoint.to_half_plane(self) -> F64? {
 pub fn Arc.start_angle(self) -> F64 { (@from.y - @center.y).atan2(@from.x - @center.x) }
 
 // Returns the data of an SVG path that draws the strokes. Those that follow on from each other are
-// joined, so an outline can be filled. SVG's y points down, so draw it inside
-// `transform="scale(1 -1)"`.
+// joined, so an outline can be filled. That never moves a stroke's start by more than a thousandth
+// of its length. SVG's y points down, so draw it inside `transform="scale(1 -1)"`.
 pub fn svg_path(strokes: [Stroke]) -> Text {
   var path = "", pen: Vec2<F64>? = none
   for piece in strokes {
@@ -81,7 +81,7 @@ pub fn svg_path(strokes: [Stroke]) -> Text {
         (from, to, "A{radius} {radius} 0 0 {if sweep > 0.0 { 1 } else { 0 }} ")
     }
 
-    if not (pen is some(place) and is_same_place(place, from)) { path.add("M{from.x} {from.y}") }
+    if not (pen is some(place) and follows_on(place, from, to)) { path.add("M{from.x} {from.y}") }
     path.add("{command}{to.x} {to.y}")
     pen = to
   }
@@ -89,11 +89,16 @@ pub fn svg_path(strokes: [Stroke]) -> Text {
   path
 }
 
-// Whether rounding could be all that separates two places in a picture. The half-plane magnifies a
-// distance by its y, and the disk never magnifies one.
-fn is_same_place(a: Vec2<F64>, b: Vec2<F64>) -> Bool {
-  (a - b).length() <= tolerance * max(1.0, b.y)
+// Whether a stroke with these ends can start from the pen. The gap has to be one that rounding
+// could leave, where the half-plane magnifies a distance by its y and the disk never magnifies one.
+// Near the rim a whole stroke can be smaller than that, so it also has to be slight for the stroke.
+fn follows_on(pen: Vec2<F64>, from: Vec2<F64>, to: Vec2<F64>) -> Bool {
+  (gap, length) = (picture_distance(pen, from), picture_distance(from, to))
+  pen == from or (gap <= tolerance * max(1.0, from.y) and gap <= length / 1000.0)
 }
+
+// A caller's own strokes can be of any size, and Vec2.length would round a tiny one to 0.
+fn picture_distance(a: Vec2<F64>, b: Vec2<F64>) -> F64 { (a.x - b.x).hypot(a.y - b.y) }
 
 // Joins two places, given a vector whose angle is half of the sweep. As the sweep goes to 0, an
 // arc's center goes to infinity, so one that's straight to within the tolerance isn't an arc.
