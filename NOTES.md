@@ -24,10 +24,10 @@ There are none.
 - Klein coordinates are accepted out to 10 from the center, though from about 5 on, a point that comes back from them may not pass `coincides_with`. Any point can be converted to them, even one that's too far out to come back.
 - The half-plane has the center at (0, 1), and the top of the disk at infinity.
 - Points that coincide give no line, bisector, placement or angle, and are refused as `same_point`.
-- A line that's made from points goes exactly through the center if an operation or two's rounding in those points could be all that makes it miss. That includes bisectors, and perpendiculars, whose base line is taken as exact.
-- Otherwise a line through two points, or toward an ideal point, is made vertical in the half-plane on the same terms. Very near the rim, points can fit both, and then the center comes first.
+- A line is made straight, or vertical, by its points as they are now, so one move of them can be enough to bend it. It goes exactly through the center if they're in line with that to within 1e-15 radians. So does a perpendicular, whose base line is taken as exact, and a bisector if its points are equally far out to within 1e-15 · sinh(r), where r is a point's distance from the center.
+- Otherwise a line through two points, or toward an ideal point, is made vertical in the half-plane if the higher is within 1e-15 · cosh(r) of the vertical through the lower. Very near the rim, points can fit both, and then the center comes first.
 - Two ends count as one if they're within a billionth of the smaller line's width in the disk, or too close for rounding to tell apart. So lines that cross at less than about 1e-4 radians (3e-3 at the limit), or pass that close, may be classed as meeting at infinity or as equal, and a motion can change such a pair's class.
-- A line isn't refused when rounding decides its far end, though its class and its picture there can be wrong. Bisectors and perpendiculars aren't made vertical, and beyond about 10, points that were in line with the center can give an arc once they've been moved ten times or so.
+- A line isn't refused when rounding decides its far end, though its class and its picture there can be wrong. Bisectors and perpendiculars aren't made vertical.
 - A line draws as vertical in the half-plane if it shares an end with the top of the disk, by the margin for ends. So may a semicircle that's over a billion wide.
 - A line is refused if none of it is within the limit. A circle needs only its center within it, and a radius from 0 to 40.
 - A step or a combination of motions is refused if it moves the center more than 40, since no point would stay in range.

@@ -180,11 +180,11 @@ A motion can be longer than it looks. A turn about a point that's 18 away can ca
 - If you can't tell whether a point stays in range, move it by each motion in turn, which is refused if it doesn't.
 
 ## How far to trust a line
-A line is always within the tolerance of the two points that it was made from, and of the way between them. Beyond them their rounding is magnified, and its class and its picture both go by its ends. For points that are `r` and `s` from the center and `d` apart, an end can be off in the disk by
+A line is always within the tolerance of the two points that it was made from, and of the way between them. Beyond them their rounding is magnified, and its class and its picture both go by its ends. For points that haven't been moved, and are `r` and `s` from the center and `d` apart, an end can be off in the disk by
 
     1e-15 + 4e-15 · w² · cosh(r) · cosh(s) / sinh(d)
 
-where `w` is the distance between the ends, which is at most 2. Once that's over a hundredth of `w`, don't trust the end at all. Two ends count as one if they're within `1e-9 · w + 1e-14`. The worst case is a line that heads straight out, made from two points on the same side of the center. If those are a unit apart:
+where `w` is the distance between the ends, which is at most 2. Once that's over a hundredth of `w`, don't trust the end at all. Two ends count as one if they're within `1e-9 · w + 1e-14`. The worst case is a line that heads straight out, made from two points on the same side of the center. If those are a unit apart, and haven't been moved:
 
 | Both points are within | What to trust |
 |-|-|
@@ -192,16 +192,42 @@ where `w` is the distance between the ends, which is at most 2. Once that's over
 | 9 | Its picture in the disk, to 1e-6. A line that should be equal to it, or share an end, may be given another class |
 | 20 | Only the part near the points |
 
-Bisectors and perpendiculars of far points have uncertain far ends too. Nothing is refused for this, so recenter first, make the line from points that are farther apart, or keep its ends and use `Line.between`. Three cases don't suffer from it:
-- Two points give exactly the same line, and the same bisector, in either order.
-- Points that are in line with the center, to within rounding, give a line that goes exactly through it.
-- Otherwise, points with the same x in the half-plane give a vertical line. Far out, such points may be in line with the center too.
+Bisectors and perpendiculars of far points have uncertain far ends too. Nothing is refused for this, so recenter before you make the points, use points that are farther apart, or keep the line's ends and use `Line.between`. Two points do give exactly the same line, and the same bisector, in either order.
 
 Because close ends count as one, lines that cross at less than about 1e-4 radians may be classed as meeting at infinity, or as equal, and then have no `intersection`. That's so for two lines that start a unit apart at the center, and cross 11 away. Move such lines so that the crossing is near the center, or make them there.
 
 In the half-plane, a semicircle that's over a billion wide may draw as a vertical line at its nearer foot, since its other end can't be told from the top of the disk. The picture is then off sideways by up to `2e-9 · y²` at a height `y`, which is a fifth of the height at 1e8. The line through (0, 1) and (9e6, 1e8) draws as x = 0. If you draw that high, draw a `Segment` between two of the line's points, or recenter first.
 
 A motion magnifies an end's error too, by up to `e^displacement`, and one motion after another can compound that. So move the original line by a combined motion, and don't keep moving the result. Ends that are identical stay identical.
+
+## Straight lines, and points that have been moved
+A line is made straight, or vertical, by its points as they are now, wherever they've been. Here `r` is a point's distance from the center.
+
+| This line | Is made | If |
+|-|-|-|
+| `through` or `toward` | exactly through the center | the two points' directions from the center are the same or opposite, to within 1e-15 radians |
+| `perpendicular_through` | exactly through the center | the point's direction is within 1e-15 radians of the perpendicular from the center |
+| `bisector` | exactly through the center | the two points' `r` differ by at most `1e-15 · sinh(r)` |
+| `through` or `toward`, otherwise | vertical in the half-plane | the higher point is within a distance of `1e-15 · cosh(r)` of the vertical through the lower one |
+
+Measuring those rounds too, which can decide a close case. They take in points that `polar` makes with the same angle, and that `from_half_plane` makes with the same x, though far out those may be in line with the center too. Any line also draws as straight if it passes within 1e-6 of the center, and as vertical if an end counts as one with the top of the disk.
+
+**One move of its points can be enough to bend a line,** and nothing is refused. Move `polar(19, 0.7)` and `polar(20, 0.7)` by `step(-3, 0.7)`, and their line is an arc that misses the center by 0.053. Points with the same x can likewise give a semicircle, and bisectors and perpendiculars can bend too. Moved points keep the rounding that they had farther out, so they can't be told from ones whose line really misses.
+
+Take any place on the line that the moved points should be on, such as the center, or a place straight above them in the half-plane. If it's `u` from the first and `v` from the second, and they're `d` apart, their line misses it by at most
+
+    asinh((a · sinh(v) + b · sinh(u)) / sinh(d))
+
+where `a` is the first point's `tolerance()` before or after the move, whichever is more, and `b` is the second's. After several moves, add those up. For `Line.toward` an ideal point that hasn't been moved, it's `asinh(a · e^u)`. A motion that's made from far points, or combined, adds its own error. For two points in line with the center, and one step of 3 toward it:
+
+| The points were at | 9 and 10 | 12 and 13 | 14 and 15 | 17 and 18 | 19 and 20 |
+|-|-|-|-|-|-|
+| The center is missed by at most | 1.6e-8 | 6.2e-6 | 3.4e-4 | 0.14 | 2.7 |
+
+Instead:
+- **Make the line first, and move the line itself.** A line through the center stays straight after a step of up to 19 along it. A vertical one can still become a wide semicircle, after a long motion or one that's made from far points.
+- If you know that a line goes through the center, use `Line.through(Point.center(), point)`. If you know that it's vertical, use `Line.toward(point, IdealPoint.at(pi / 2.0))`. Both work wherever the point has been.
+- To draw only the part between the points, use a `Segment`.
 
 ## What's proved
 The proofs cover limits, refusals, and answers agreeing with each other. **That a distance, an angle, a position or a motion has the right value is only tested.** So where a rule below speaks of a distance, or of a moved point, it means the one that this package computes.
@@ -237,6 +263,6 @@ The proofs cover limits, refusals, and answers agreeing with each other. **That 
 If any of these failed, the call would panic.
 
 ## What's only tested
-The values themselves are tested on random figures: that motions preserve distance, that conversions come back to the same point, that distances, angles, areas and intersections are right, that strokes follow their lines in the disk and the half-plane, that an SVG path draws each one where it is, that combined motions and a line's ends and class are as good as their "How far to trust" sections say, and that a recentered view stays accurate. Most of those figures go out to the limit, or as near as their size allows. The references are a separate distance formula, the textbook matrices, and figures whose answers are known.
+The values themselves are tested on random figures: that motions preserve distance, that conversions come back to the same point, that distances, angles, areas and intersections are right, that strokes follow their lines in the disk and the half-plane, that an SVG path draws each one where it is, that combined motions and a line's ends and class are as good as their "How far to trust" sections say, that lines are made straight within their margins and miss by no more than the limit for moved points, and that a recentered view stays accurate. Most of those figures go out to the limit, or as near as their size allows. The references are a separate distance formula, the textbook matrices, and figures whose answers are known.
 
 Every board is tested at home and far from it. Which tile a walk reaches is compared with the board's symmetries as exact matrices modulo a prime, and steps with a plain search. test/largest.stet runs the largest listings, and times one, 10,000 steps from home. It also finds tiles from a million steps away. Where a point appears is compared with listings and clicks, and a direction is tested by walking that way until the tile is reached.

@@ -9,6 +9,9 @@ const min_width = 2.0 / max_height
 // to the center multiplies that by their height again, enough to bend a diameter into an arc. So a
 // line is made to pass through the center if its points are this close to ones whose line does.
 // Failing that, it's made vertical in the half-plane on the same terms.
+//
+// A point that's been moved inward can be off by more. But it can't be told from one whose line
+// really misses, so a wider margin would only straighten lines that shouldn't be.
 const point_noise = 1e-15
 
 // A point at infinity. It's a place on the rim of the disk, or a ray of the hyperboloid's cone.
