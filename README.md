@@ -82,6 +82,26 @@ A view's accuracy doesn't depend on how far it is from home. Listed tiles meet t
 
 A tile that's `n` steps from home has a name of `n` digits, and comparing it, looking it up or finding a route takes time in proportion to that. A crossing usually doesn't, and tiles that are near each other share most of their memory. 10,000 steps from home, listing 400 tiles takes a few milliseconds.
 
+**Don't undo a long walk by its opposite moves.** Each move rounds, and every unit that you walk back multiplies that by up to e. You lose your place, and nothing is refused: on {5, 4}, 40 unit steps out and back can end nine tiles from the start. It's safe for a walk that's up to about 15 long in all, in up to a thousand moves, which comes back to within 1e-6. One of 30 can be off by 0.1 or so.
+
+To undo a walk of any length exactly, keep a copy of the view. A `BoardView` is a value, so later moves don't change the copy:
+
+```stet
+import geometry/hyperbolic { Board, BoardView, Motion, Point }
+
+fn main() {
+  board = Board(5, 4)
+  var view = BoardView(board, board.home()), history = List<BoardView>()
+  for _ in 0..40 {
+    history.push(view)
+    view.move(Motion.step(-1.0, 0.3))
+  }
+
+  while history.pop() is some(earlier) { view = earlier }  // Each pass undoes one move.
+  Console.print("{view.tile} {view.focus() == Point.center()}")  // 5,4: true
+}
+```
+
 demo/main.stet walks 10,000 strides over a board of pentagons, and prints an SVG of where it ends up. Build it with `stet build demo/main.stet -o tmp/demo`, and run `tmp/demo > tmp/board.svg`.
 
 ## Drawing a piece, and pointing at it
@@ -157,7 +177,7 @@ while view.recenter(placements_around(anchor)) is some(index) {
 // Now view.motion takes the anchor's coordinates to the screen.
 ```
 
-The picture around the anchor then stays accurate however far you go. But paths that differ by a rounding error separate exponentially, so replaying a long walk backward won't find its start. Go back by `look_at` on each anchor.
+The picture around the anchor then stays accurate however far you go. But paths that differ by a rounding error separate exponentially, so replaying a long walk backward won't find its start. Go back by `look_at` on each anchor, or keep a copy of the view and its anchor.
 
 ## How far to trust a combined motion
 **Only trust a combined motion for points that would stay in range all along the way,** if you did its parts in turn. For any other point it still preserves distance, but it can put the point in the wrong place, and nothing is refused. `step(1, 0.7)`, then `step(38, 0.3)`, then the inverse of that, leaves the center 0.45 from where it should be, though moving it by each in turn is refused.
@@ -265,4 +285,4 @@ If any of these failed, the call would panic.
 ## What's only tested
 The values themselves are tested on random figures: that motions preserve distance, that conversions come back to the same point, that distances, angles, areas and intersections are right, that strokes follow their lines in the disk and the half-plane, that an SVG path draws each one where it is, that combined motions and a line's ends and class are as good as their "How far to trust" sections say, that lines are made straight within their margins and miss by no more than the limit for moved points, and that a recentered view stays accurate. Most of those figures go out to the limit, or as near as their size allows. The references are a separate distance formula, the textbook matrices, and figures whose answers are known.
 
-Every board is tested at home and far from it. Which tile a walk reaches is compared with the board's symmetries as exact matrices modulo a prime, and steps with a plain search. test/largest.stet runs the largest listings, and times one, 10,000 steps from home. It also finds tiles from a million steps away. Where a point appears is compared with listings and clicks, and a direction is tested by walking that way until the tile is reached.
+Every board is tested at home and far from it. Which tile a walk reaches is compared with the board's symmetries as exact matrices modulo a prime, and steps with a plain search. test/largest.stet runs the largest listings, and times one, 10,000 steps from home. It also finds tiles from a million steps away. Where a point appears is compared with listings and clicks, and a direction is tested by walking that way until the tile is reached. How far a walk can be undone by its opposite moves is tested on random walks.

@@ -1,7 +1,9 @@
 import hyperbolic { Board, BoardView, Line, Motion, Point, View, tolerance }
 import math { pi }
 import random
-import ./samples { all_shapes, any_motion, any_point, tolerance_of, true_distance }
+import ./samples {
+  all_shapes, any_angle, any_motion, any_point, between, tolerance_of, true_distance,
+}
 import ./walks { any_view, carried, pentagon_view, turn }
 
 test "a click finds home, its neighbor, or a tile that's 20 steps away" {
@@ -134,4 +136,42 @@ test "README.md's click finds its piece, and does again after a walk around a co
   }
 
   expect pieces.get(view.tile_under(click).tile) == "rook"
+}
+
+test "README.md's undo is exact, however long the walk" {
+  var view = pentagon_view(), history = List<BoardView>()
+  for _ in 0..each(40, 1000) {
+    history.push(view)
+    view.move(Motion.step(-1.0, 0.3))
+  }
+
+  while history.pop() is some(earlier) { view = earlier }
+  home = view.board.home()
+  expect view.tile == home and view.focus() == Point.center()
+  expect view.point_on_screen(home, Point.center()) == Point.center()
+}
+
+test "undoing 40 steps by their opposites ends nine tiles away, as README.md warns" {
+  var view = pentagon_view()
+  for _ in 0..40 { view.move(Motion.step(-1.0, 0.3)) }
+  for _ in 0..40 { view.move(Motion.step(1.0, 0.3)) }
+  expect view.board.steps_between(view.board.home(), view.tile) == 9
+}
+
+test "a walk of 15 that's undone by its opposite moves comes back to within 1e-6" (seed: u32) {
+  var rng = random.new(seed), view = any_view(edit rng)
+  (start, count) = (view, rng.choice([1, 3, 15, 100, 1000]) else panic("there are counts"))
+
+  // A straight walk gets farthest, and one that goes out at once does the most rounding out there.
+  (angle, sway) = (any_angle(edit rng), if rng.chance(0.5) { 0.0 } else { rng.float() })
+  leap = if rng.chance(0.5) { 15.0 / F64(count) } else { 14.9 }
+  moves = List.filled_by(count, i => {
+    length = if i == 0 { leap } else { (15.0 - leap) / F64(count - 1) }
+    Motion.step(length, angle).then(Motion.rotation(sway * between(edit rng, -1.0, 1.0)))
+  })
+
+  for motion in moves { view.move(motion) }
+  for motion in reverse moves { view.move(motion.inverse()) }
+  back = view.point_on_screen(start.tile, start.focus())
+  expect true_distance(back, Point.center()) <= 1e-6
 }
