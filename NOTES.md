@@ -44,6 +44,5 @@ There are none.
 - The same two tiles always give the same route, though it needn't be the reverse of the route back.
 - Listing the tiles within n steps is refused if n is negative, or there'd be over a million. Listing those within a radius is refused unless it's from 0 to 10.
 - A board's view is anchored to the tile that it stands on. So it looks at a point in that tile's coordinates, and refuses a move that would leave that tile more than 20 from the screen's center. It stays on its tile while the screen's center is on a side or a corner.
-- Undoing a board's view by opposite moves is only to be trusted for a walk of up to about 15 in all. A longer one isn't refused. Going back to a copy of the view is exact.
 - Asking where a tile's point appears is refused as `too_near_rim` if that's more than 20 from the screen's center. It doesn't matter how far away the tile itself is.
 - A tile has a direction however far away it is. It's refused as `same_point` only if its center appears at a point that `coincides_with` the screen's center.
