@@ -166,6 +166,14 @@ test "a circle with no radius is a point" {
   expect on_axis(1.0, 0.0).intersections_with_circle(on_axis(3.0, 2.0)) is [:point(_)]
 }
 
+test "a circle needs only its center in range, and a radius of up to 40" {
+  largest = on_axis(0.0, 40.0)
+  expect largest.point_at(0.0) fails :too_near_rim
+  expect on_axis(0.0, 40.00001) fails :too_near_rim
+  expect on_axis(19.0, 5.0).moved(Motion.step(0.9, 0.0)) succeeds
+  expect on_axis(19.0, 5.0).moved(Motion.step(1.1, 0.0)) fails :too_near_rim
+}
+
 test "what a circle refuses" {
   expect on_axis(0.0, -1.0) fails :negative_radius
   expect on_axis(0.0, F64.nan()) fails :not_finite

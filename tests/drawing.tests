@@ -138,6 +138,17 @@ test "a line is an arc once it misses the center by more than the tolerance" {
   expect x_axis().moved(Motion.step(1.1e-6, pi / 2.0)).to_disk() is :arc(_)
 }
 
+fn level_stroke(y: F64) -> Stroke {
+  Segment { from: Point.from_disk(-0.5, y), to: Point.from_disk(0.5, y) }.to_disk()
+}
+
+test "a segment is an arc once it would turn by more than 2e-6 radians" {
+  expect level_stroke(1.2e-6) is :straight(_, _)
+  expect level_stroke(2e-6) is :arc(arc)
+    and arc.radius.is_near(312_500.0, 1.0)
+    and arc.sweep.is_near(3.2e-6, 1e-12)
+}
+
 test "a quarter of the rim is joined by a quarter circle" {
   expect Line.between(IdealPoint.at(0.0), IdealPoint.at(pi / 2.0)).to_disk() is :arc(arc)
     and (arc.center - vec2(1.0, 1.0)).length() < 1e-15

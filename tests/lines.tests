@@ -5,6 +5,7 @@ import ./samples {
   any_angle, any_distinct_pair, any_motion, any_motion_for, any_point, between, is_same_point,
   rounds, tolerance_of, true_distance, x_axis,
 }
+import vectors { vec2 }
 
 test "a line passes through the points that it was made from" (seed: u32) {
   var rng = random.new(seed)
@@ -140,4 +141,17 @@ test "a line needs two points, and has to come within range" {
   expect Line.between(end, IdealPoint.at(1.0 + 9e-9)) succeeds
   expect x_axis().moved(Motion.step(each(20.1, 40.0), pi / 2.0)) fails :too_near_rim
   expect IdealPoint.at(F64.nan()) fails :not_finite
+}
+
+test "points that coincide are refused, even where their line would go through the center" {
+  (point, beyond) = (Point.polar(1.0, 0.0), Point.polar(1.0000000000001, 0.0))
+  expect point != beyond
+  expect Line.through(point, beyond) fails :same_point
+  expect Line.bisector(point, beyond) fails :same_point
+  expect Motion.placement(point, beyond) fails :same_point
+  expect Line.bisector(point, Point.polar(1.0, 1e-13)) fails :same_point
+
+  expect Line.through(point, Point.polar(1.00000000001, 0.0)).to_disk() is :straight(from, to)
+    and (from - vec2(-1.0, 0.0)).length() <= 1e-6
+    and (to - vec2(1.0, 0.0)).length() <= 1e-6
 }

@@ -1,4 +1,4 @@
-import hyperbolic { Motion, Point, polygon_area, signed_polygon_area }
+import hyperbolic { Board, Motion, Point, polygon_area, signed_polygon_area }
 import math { pi, tau }
 import random
 import ./samples {
@@ -146,6 +146,19 @@ test "a dent is taken out of a polygon's area" {
   dent = Point.polar(0.1, 1.0)
   expected = polygon_area([a, b, c]) - polygon_area([a, b, dent])
   expect polygon_area([a, dent, b, c]).is_near(expected, 1e-14)
+}
+
+test "where a polygon's sides cross, each region counts by how often it's wound around" {
+  corners = Board(5, 4).corners()
+  (order, area) = each<(List<Int>, F64)>(
+    ([0, 2, 4, 1, 3], 0.823355),
+    ([0, 3, 1, 4, 2], -0.823355),
+    ([0, 1, 2, 3, 4, 0, 1, 2, 3, 4], pi),
+    ([0, 1, 3, 2], 0.0),
+  )
+  vertices = order.map(i => corners[i])
+  expect signed_polygon_area(vertices).is_near(area, 1e-6)
+  expect polygon_area(vertices).is_near(area.abs(), 1e-6)
 }
 
 test "a tiny triangle has its Euclidean area" {

@@ -42,6 +42,12 @@ test "a point comes back from the Klein disk as well as its crowding allows" (se
   }
 }
 
+test "a point has Klein coordinates, even if it's too far out to come back from them" {
+  klein = Point.polar(12.0, 1.0).to_klein()
+  expect klein.x.is_near(0.540302, 1e-6) and klein.y.is_near(0.841471, 1e-6)
+  expect Point.from_klein(klein.x, klein.y) fails :too_near_rim
+}
+
 // Most other tests take their margins from these, so they would all loosen along with them.
 test "the tolerance is what the README says" {
   expect hyperbolic.tolerance == 1e-6 and max_radius == 20.0
@@ -97,6 +103,10 @@ test "a number that isn't finite is refused" {
   expect Point.from_klein(x, y) fails :not_finite
   expect Point.from_half_plane(x, y) fails :not_finite
   expect Point.from_hyperboloid(x, y) fails :not_finite
+}
+
+test "a number that isn't finite is refused as that, even below the half-plane" {
+  expect Point.from_half_plane(F64.nan(), -1.0) fails :not_finite
 }
 
 test "a refusal says what was wrong" {

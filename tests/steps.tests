@@ -17,6 +17,13 @@ test "a long zigzag has a route of half its length" {
   expect Board(7, 3).tile_named(at.tile.name()) == at.tile
 }
 
+test "the route back needn't pass the same tiles as the route there" {
+  board = Board(5, 4)
+  (a, b) = (board.tile_named("5,4:0"), board.tile_named("5,4:1"))
+  expect board.route(a, b) == [0, 1] and follow(board, a, [0]) == board.home()
+  expect board.route(b, a) == [1, 1] and follow(board, b, [1]).name() == "5,4:11"
+}
+
 test "steps and routes are as short as a plain search finds, on every board" {
   set_time_limit(120s)
   var rng = random.new(1)
@@ -57,6 +64,12 @@ test "steps and routes refuse another board's tile" {
   (from, to) = each((board.home(), stranger), (stranger, board.home()), (stranger, stranger))
   expect board.steps_between(from, to) fails :other_board
   expect board.route(from, to) fails :other_board
+}
+
+test "a tile's neighbors are listed after it, in the order of its sides" {
+  board = Board(5, 4)
+  expect board.tiles_within(board.tile_named("5,4:11"), 1).map(tile => tile.name())
+    == ["5,4:11", "5,4:1", "5,4:0", "5,4:112", "5,4:113", "5,4:121"]
 }
 
 test "the rings around a tile are the same size at home and 1,000 steps from it" {

@@ -18,6 +18,12 @@ test "a side that doesn't exist is refused, and so is another board's tile" {
   expect other.home() != board.home() and Board(5, 4).home() == board.home()
 }
 
+test "another board's tile is refused as that, though the side or the steps are wrong too" {
+  (board, stranger) = (Board(5, 4), Board(4, 5).home())
+  expect board.cross(stranger, 9) fails :other_board
+  expect board.tiles_within(stranger, -1) fails :other_board
+}
+
 test "a crossing puts the side that's entered on the one that was left, and can be undone" {
   var rng = random.new(1)
   for (p, q) in all_shapes() {
