@@ -81,7 +81,8 @@ fn settled_view(take board: Board, take start: Tile, take start_view: View) -> B
 
   var tile = start, view = start_view
   while board.side_passed_by(view.focus.to_klein()) is some(side) {
-    view.recenter_on(board.placement(side, tile.go_across(side))) catch _ {
+    entered_by = tile.go_across(side)
+    view.recenter_on(board.placement(side, entered_by)) catch _ {
       panic("a tile that's nearer than the last one is in range")
     }
   }
@@ -98,7 +99,8 @@ pub fn BoardView.tile_under(self, point: Point) -> Spot {
   while @board.side_passed_by(place.xy() / place.z) is some(side) {
     invariant @board.has(tile)
 
-    place = @board.placement(side, tile.go_across(side)).inverse().carry(place)
+    entered_by = tile.go_across(side)
+    place = @board.placement(side, entered_by).inverse().carry(place)
   }
 
   Spot { tile, point: lift(place.xy()) catch _ { panic("a point in a tile is in range") } }
@@ -143,7 +145,8 @@ fn BoardView.place_on_screen(self, start: Tile, point: Point) -> Vec2<F64> {
 
   var tile = start, place = point.to_hyperboloid()
   for side in @board.route(start, @tile) {
-    place = @board.placement(side, tile.go_across(side)).inverse().carry(place)
+    entered_by = tile.go_across(side)
+    place = @board.placement(side, entered_by).inverse().carry(place)
 
     // A shortest route never heads back toward a remote place. So drawing that in along its ray, to
     // keep it from overflowing, leaves it out of range and in the same direction.
@@ -168,34 +171,29 @@ pub fn BoardView.tiles_within(self, radius: F64) -> List<PlacedTile> fails Refus
   check_finite(radius)
   if not (0.0 <= radius <= max_listed_radius) { fail :radius_out_of_range }
 
-  // Every tile but the nearest has a nearer neighbor, so the search needn't leave the circle. It
-  // knows where it's been by relative tiles, since those are quick to look up, and far ones aren't.
-  var found = List<PlacedTile>(), seen = Set.of([@board.home()])
-  var waiting = Deque<(PlacedTile, Relative)>()
-  waiting.push_back(
-    (PlacedTile { tile: @tile, motion: @view.motion }, Relative { tile: @board.home() })
-  )
-  while waiting.pop_front() is some((placed, relative)) {
-    invariant waiting.all(((each, _)) => @board.has(each.tile))
+  // Every tile but the nearest has a nearer neighbor, so the search needn't leave the circle.
+  start = Visit { relative: @board.home(), real: Follower { tile: @tile } }
+  var found = List<PlacedTile>(), seen = Set.of([start.relative])
+  var waiting = Deque<(Visit, Motion)>()
+  waiting.push_back((start, @view.motion))
+  while waiting.pop_front() is some((visit, motion)) {
+    invariant waiting.all(((each, _)) => @board.has(each.real.tile))
 
-    if not (placed.motion.displacement() <= radius + listing_margin) { continue }
+    if not (motion.displacement() <= radius + listing_margin) { continue }
     for side in 0..@board.p {
-      var next = relative
-      relative_side = next.leave_by(side)
-      if not seen.add(next.tile) { continue }
-
-      var tile = placed.tile
-      entered_by = tile.go_across(side)
-      next.twist = entered_by - relative_side
-      motion = @board.placement(side, entered_by).then(placed.motion) catch _ {
-        panic("the neighbor of a tile within the radius is in range")
-      }
-
-      waiting.push_back((PlacedTile { tile, motion }, next))
+      (next, entered_by) = visit.new_neighbor(side, edit seen) else continue
+      waiting.push_back((next, neighbor_on_screen(@board.placement(side, entered_by), motion)))
     }
 
-    found.push(placed)
+    found.push(PlacedTile { tile: visit.real.tile, motion })
   }
 
   found.sorted_by(placed => placed.motion.displacement())
+}
+
+// Takes a neighbor's placement beside a listed tile, and the motion from that tile to the screen.
+fn neighbor_on_screen(placement: Motion, listed: Motion) -> Motion {
+  placement.then(listed) catch _ {
+    panic("the neighbor of a tile within the radius is in range")
+  }
 }
