@@ -2,6 +2,13 @@
 
 part of hyperbolic
 
+// The widest margin for touching. It's tolerance_at(max_height), which is 0.9703e-6, rounded up.
+// The proofs need it to be short of the tolerance by more than a sum of radii can round.
+const max_touch_margin = 0.99e-6
+
+// The height of the narrowest line. It's max_height, rounded up to allow for two divisions.
+const max_line_height = 2.43e8
+
 // The center is always in range, but part of a large circle may not be.
 pub type Circle { pub readonly center: Point, pub readonly radius: F64 }
   claim 0.0 <= @radius <= max_distance
@@ -47,8 +54,8 @@ pub fn Circle.intersections_with_line(self, line: Line) -> List<Meeting> {
 
   offset = line.distance_to(@center)
   margin = tolerance_at(max(@center.t, line.least_height()))
-  prove 0.0 < line.least_height() <= 2.43e8
-  prove 1e-12 <= margin <= 0.99e-6
+  prove 0.0 < line.least_height() <= max_line_height
+  prove 1e-12 <= margin <= max_touch_margin
   prove @radius + margin >= @radius and @radius - margin >= @radius - tolerance
   if offset > @radius + margin { return [] }
 
@@ -80,32 +87,15 @@ pub fn Circle.intersections_with_circle(self, other: Circle) -> List<Meeting> fa
 
   apart = @center.distance_to(other.center)
   margin = max(@center.tolerance(), other.center.tolerance())
-  prove 1e-12 <= margin <= 0.99e-6
+  prove 1e-12 <= margin <= max_touch_margin
   if apart <= margin and (@radius - other.radius).abs() <= margin { fail :same_circle }
-  found = @meetings_with(other, apart, margin)
-  if found.is_empty() { return found }
 
-  // That settles how many entries there are. But a large circle magnifies any disagreement between
-  // the centers' distance and their bearing, so to place them, this takes both from one vector.
-  span = seen_from(@center, other.center).length().asinh()
-  crossings = @meetings_with(other, span, margin: 0.0)
-  if crossings.size == found.size { return crossings }
-
-  // Circles that touch to within rounding can stay that close for a long way, and then cross. The
-  // touching point only stands for a crossing if it's on both circles about as well.
-  if found is [touch] and innermost_of(crossings) is some(crossing) {
-    :point(point) = touch else return [:point(crossing)]
-    rounding = min(point.tolerance(), crossing.tolerance()) / 2.0
-    if @meetings_with(other, span, rounding).size == 2 { return [:point(crossing)] }
+  // This alone settles how many entries there are. The calls below only place them.
+  match @contact_with(other, apart, margin) {
+    :missing => []
+    :touching(along) => [@touch_with(other, along)]
+    :crossing => @crossings_with(other, apart)
   }
-
-  found
-}
-
-// Returns the meeting point that's nearest to the center, if any is in range.
-fn innermost_of(meetings: [Meeting]) -> Point? {
-  points = meetings.filter_map(meeting => if meeting is :point(point) { point } else { none })
-  try points.min_by(point => point.place().length_squared())
 }
 
 // Whether two circles have a point in common, if their centers are this far apart.
@@ -118,33 +108,86 @@ spec fn Circle.cuts(self, other: Circle, apart: F64) -> Bool {
   (@radius - other.radius).abs() + tolerance < apart < @radius + other.radius - tolerance
 }
 
+// How two circles lie. A touch is this far from the first one's center, toward the other's.
+type Contact = missing | touching(F64) | crossing
+
 // Takes the distance between the centers, and how near the circles have to be to count as touching.
-fn Circle.meetings_with(self, other: Circle, apart: F64, margin: F64) -> List<Meeting> {
-  claim result.size <= 2
-  claim if margin >= 1e-12 and @reaches(other, apart) { result.size >= 1 }
-  claim if 0.0 <= margin <= 0.99e-6 and @cuts(other, apart) { result.size == 2 }
+fn Circle.contact_with(self, other: Circle, apart: F64, margin: F64) -> Contact {
+  claim if margin >= 1e-12 and @reaches(other, apart) { result is not :missing }
+  claim if 0.0 <= margin <= max_touch_margin and @cuts(other, apart) { result is :crossing }
 
-  // The centers and a common point make a triangle. These say how much shorter each of its sides is
-  // than the other two together.
-  apart_slack = @radius + other.radius - apart
-  own_slack = apart + other.radius - @radius
-  other_slack = apart + @radius - other.radius
-  prove if @cuts(other, apart) { min(apart_slack, min(own_slack, other_slack)) > 0.99e-6 }
-  if min(apart_slack, min(own_slack, other_slack)) < -margin { return [] }
+  slack = @slack_with(other, apart)
+  least = min(slack.apart, min(slack.own, slack.other))
+  prove if @cuts(other, apart) { least > max_touch_margin }
+  if least < -margin { return :missing }
+  if min(slack.apart, slack.own) <= min(margin, slack.other) { return :touching(@radius) }
+  if slack.other <= margin { :touching(-@radius) } else { :crossing }
+}
 
-  frame = facing_frame(@center, other.center)
-  if min(apart_slack, own_slack) <= min(margin, other_slack) {
-    return [meeting_along(frame, @radius)]
+// Two circles' centers and a common point make a triangle. These say how much shorter each of its
+// sides is than the other two together: the one between the centers, and each circle's radius.
+type Slack { apart: F64, own: F64, other: F64 }
+
+fn Circle.slack_with(self, other: Circle, apart: F64) -> Slack {
+  Slack {
+    apart: @radius + other.radius - apart,
+    own: apart + other.radius - @radius,
+    other: apart + @radius - other.radius,
   }
+}
 
-  if other_slack <= margin { return [meeting_along(frame, -@radius)] }
+// Returns the distance between the centers that meetings are placed by. A large circle magnifies
+// any disagreement between that and their bearing, so it's from the same vector as the bearing.
+fn Circle.span_to(self, other: Circle) -> F64 { seen_from(@center, other.center).length().asinh() }
+
+// Places the two entries of circles that cross when their centers are this far apart. The span does
+// that better, unless they don't quite cross by it.
+fn Circle.crossings_with(self, other: Circle, apart: F64) -> List<Meeting> {
+  claim result.size == 2
+
+  span = @span_to(other)
+  crosses_by_span = @contact_with(other, span, margin: 0.0) is :crossing
+  @crossings_at(other, if crosses_by_span { span } else { apart })
+}
+
+// Places the one entry of circles that touch to within rounding. They can stay that close for a
+// long way and then cross, and the inner crossing may then replace the touch.
+fn Circle.touch_with(self, other: Circle, along: F64) -> Meeting {
+  (frame, span) = (facing_frame(@center, other.center), @span_to(other))
+  match @contact_with(other, span, margin: 0.0) {
+    :missing => meeting_along(frame, along)
+    :touching(exactly) => meeting_along(frame, exactly)
+    :crossing => @touch_or_crossing(other, span, meeting_along(frame, along))
+  }
+}
+
+// A crossing that's in range replaces a touch that isn't, or that's not on both circles about as
+// well as the crossing is.
+fn Circle.touch_or_crossing(self, other: Circle, span: F64, touch: Meeting) -> Meeting {
+  crossing = innermost_of(@crossings_at(other, span)) else return touch
+  :point(point) = touch else return :point(crossing)
+  rounding = min(point.tolerance(), crossing.tolerance()) / 2.0
+  if @contact_with(other, span, rounding) is :crossing { :point(crossing) } else { touch }
+}
+
+// Takes a distance between the centers at which the circles cross, and returns the right crossing
+// and then the left.
+fn Circle.crossings_at(self, other: Circle, apart: F64) -> List<Meeting> {
+  claim result.size == 2
 
   // This is the half-angle formula, for the triangle's angle at this circle's center.
-  cos = (((apart + @radius + other.radius) / 2.0).sinh() * (other_slack / 2.0).sinh()).sqrt()
-  sin = ((apart_slack / 2.0).sinh() * (own_slack / 2.0).sinh()).sqrt()
+  slack = @slack_with(other, apart)
+  cos = (((apart + @radius + other.radius) / 2.0).sinh() * (slack.other / 2.0).sinh()).sqrt()
+  sin = ((slack.apart / 2.0).sinh() * (slack.own / 2.0).sinh()).sqrt()
   half = direction_of(vec2(cos, sin))
-  leftward = turned(half, half)
+  (frame, leftward) = (facing_frame(@center, other.center), turned(half, half))
   [meeting_along(frame, @radius, flipped(leftward)), meeting_along(frame, @radius, leftward)]
+}
+
+// Returns the meeting point that's nearest to the center, if any is in range.
+fn innermost_of(meetings: [Meeting]) -> Point? {
+  points = meetings.filter_map(meeting => if meeting is :point(point) { point } else { none })
+  try points.min_by(point => point.place().length_squared())
 }
 
 fn meeting_along(frame: Motion, distance: F64, direction: Vec2<F64> = x_axis) -> Meeting {
