@@ -15,7 +15,10 @@ part src/points
 part src/models
 part src/motions
 part src/measures
+part src/ideal_points
 part src/lines
+part src/straightening
+part src/line_measures
 part src/relations
 part src/circles
 part src/drawing

@@ -51,21 +51,6 @@ pub fn Circle.to_half_plane(self) -> EuclideanCircle {
   EuclideanCircle { center, radius: place.y * @radius.sinh() }
 }
 
-// Returns the ideal point at an x on the half-plane's axis.
-pub fn IdealPoint.from_half_plane(x: F64) -> IdealPoint fails Refusal {
-  check_finite(x)
-
-  // Going by way of an angle would round too much. The scale keeps the squares from overflowing.
-  scale = max(x.abs(), 1.0)
-  (across, up) = (x / scale, 1.0 / scale)
-  ideal_beyond(vec2(2.0 * across * up, (across - up) * (across + up)))
-}
-
-// Returns the point's x on the half-plane's axis, or none for the one at infinity.
-pub fn IdealPoint.to_half_plane(self) -> F64? {
-  if @direction.y > 0.0 and @direction.x.abs() <= rim_noise { none } else { half_plane_x(self) }
-}
-
 // Returns the angle of the arc's start, as seen from its center.
 pub fn Arc.start_angle(self) -> F64 { (@from.y - @center.y).atan2(@from.x - @center.x) }
 
@@ -112,10 +97,4 @@ fn arc(from: Vec2<F64>, to: Vec2<F64>, half_sweep: Vec2<F64>) -> Arc {
   to_center = half_chord + vec2(-half_chord.y, half_chord.x) * (half_sweep.x / half_sweep.y)
   sweep = 2.0 * half_sweep.y.atan2(half_sweep.x)
   Arc { from, to, center: from + to_center, radius: to_center.length(), sweep }
-}
-
-// The two branches are equal. Each is used where it doesn't subtract nearly equal numbers.
-fn half_plane_x(point: IdealPoint) -> F64 {
-  Vec2 { x, y } = point.direction
-  if y > 0.0 { (1.0 + y) / x } else { x / (1.0 - y) }
 }

@@ -1,4 +1,4 @@
-// Conversions between points and their coordinates in the usual models of the plane.
+// Conversions between points, or ideal points, and their coordinates in the usual models.
 
 part of hyperbolic
 
@@ -55,6 +55,29 @@ pub fn Point.to_half_plane(self) -> Vec2<F64> { vec2(@x, 1.0) / @depth() }
 // avoids subtracting two nearly equal numbers.
 fn Point.depth(self) -> F64 {
   if @y > 0.0 { (1.0 + @x * @x) / (@t + @y) } else { @t - @y }
+}
+
+pub fn IdealPoint.to_disk(self) -> Vec2<F64> { @direction }
+
+// Returns the ideal point at an x on the half-plane's axis.
+pub fn IdealPoint.from_half_plane(x: F64) -> IdealPoint fails Refusal {
+  check_finite(x)
+
+  // Going by way of an angle would round too much. The scale keeps the squares from overflowing.
+  scale = max(x.abs(), 1.0)
+  (across, up) = (x / scale, 1.0 / scale)
+  ideal_beyond(vec2(2.0 * across * up, (across - up) * (across + up)))
+}
+
+// Returns the point's x on the half-plane's axis, or none for the one at infinity.
+pub fn IdealPoint.to_half_plane(self) -> F64? {
+  if @direction.y > 0.0 and @direction.x.abs() <= rim_noise { none } else { half_plane_x(self) }
+}
+
+// The two branches are equal. Each is used where it doesn't subtract nearly equal numbers.
+fn half_plane_x(point: IdealPoint) -> F64 {
+  Vec2 { x, y } = point.direction
+  if y > 0.0 { (1.0 + y) / x } else { x / (1.0 - y) }
 }
 
 fn finite_place(x: F64, y: F64) -> Vec2<F64> {

@@ -58,6 +58,8 @@ pub fn Motion.rotation(angle: F64, around: Point = Point.center()) -> Motion fai
 // Returns the reflection in the x axis.
 pub fn Motion.mirror() -> Motion { Motion { is_mirrored: true } }
 
+pub fn Motion.reflection(line: Line) -> Motion { Motion.mirror().within(line.frame()) }
+
 // Returns the motion that does this one and then the next. It's as accurate as doing them in turn,
 // for any point that stays in range in between. It's refused if it would leave no point in range.
 pub fn Motion.then(self, next: Motion) -> Motion fails Refusal {

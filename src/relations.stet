@@ -6,9 +6,6 @@ part of hyperbolic
 // closer, and rounding would decide where the lines crossed.
 const end_margin = 1e-9
 
-// Rounding alone can put two places on the rim this far apart.
-const rim_noise = 1e-14
-
 pub type Relation =
   | equal                // They have the same points, though they may run opposite ways.
   | crossing             // They have one point in common.
