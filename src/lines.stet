@@ -45,23 +45,19 @@ fn line_outward(inner: Point, outer: Point) -> Line {
     in_line_with_center(inner.place(), outer.place())
   }
 
-  frame = Motion.placement(inner, facing: outer)
+  // Points that coincide can pass the tests for a straight line, so they're refused first.
+  if inner.coincides_with(outer) { fail Refusal.same_point }
   if in_line_with_center(inner.place(), outer.place()) { return diameter(outer.place()) }
+  if vertical_through(inner, outer) is some(line) { return line }
 
-  // The lower point in the half-plane is the one whose x is known better.
-  if inner.depth() > outer.depth() {
-    if is_above(outer, inner.x / inner.depth()) { return Line.toward(inner, top) }
-  } else if is_above(inner, outer.x / outer.depth()) {
-    return Line.toward(outer, top).reversed()
-  }
-
+  frame = facing_frame(inner, outer)
   Line.between(ray_end(frame, vec3(-1.0, 0.0, 1.0)), ray_end(frame, vec3(1.0, 0.0, 1.0)))
 }
 
 // Returns the line that runs through a point and ends at an ideal point.
 pub fn Line.toward(from: Point, end: IdealPoint) -> Line fails Refusal {
   if in_line_with_center(from.place(), end.direction) { return Line.between(end.opposite(), end) }
-  if is_above(from, half_plane_x(end)) { return Line.between(top, end) }
+  if is_on_vertical(from, half_plane_x(end)) { return Line.between(top, end) }
   frame = outward_frame(from)
   ahead = ray_end(frame.inverse(), end.ray())
   Line.between(ray_end(frame, ahead.opposite().ray()), end)
@@ -77,12 +73,13 @@ pub fn Line.bisector(left: Point, right: Point) -> Line fails Refusal {
 }
 
 fn bisector_from_left(left: Point, right: Point) -> Line {
-  frame = Motion.placement(left, facing: right)
+  // Points that coincide can pass as equally far out, so they're refused first.
+  if left.coincides_with(right) { fail Refusal.same_point }
   if equally_far_out(left, right) {
     return diameter(-rightward_of(ideal_beyond(left.place()), ideal_beyond(right.place())))
   }
 
-  crossing_line(frame, left.sinh_halfway_to(right))
+  crossing_line(facing_frame(left, right), left.sinh_halfway_to(right))
 }
 
 // Returns the line through a point that crosses this one at a right angle, from right to left.

@@ -34,8 +34,20 @@ fn diameter(ahead: Vec2<F64>) -> Line {
 
 spec fn Line.is_diameter(self) -> Bool { is_within(@start.direction + @end.direction, 1e-15) }
 
+// Returns the vertical line from one point to another, or none if they aren't on one.
+fn vertical_through(from: Point, to: Point) -> Line? {
+  // The lower point in the half-plane is the one whose x is known better.
+  if from.depth() > to.depth() {
+    if is_on_vertical(to, from.x / from.depth()) { return Line.toward(from, top) }
+  } else if is_on_vertical(from, to.x / to.depth()) {
+    return Line.toward(to, top).reversed()
+  }
+
+  none
+}
+
 // Whether a point is on the half-plane's vertical line at an x. The left side is the sinh of its
 // distance from that line.
-fn is_above(point: Point, x: F64) -> Bool {
+fn is_on_vertical(point: Point, x: F64) -> Bool {
   (point.x - x * point.depth()).abs() <= point_noise * point.t
 }
