@@ -11,9 +11,11 @@ import math { pi, tau }
 import vectors { Vec2, Vec3, vec2, vec3 }
 import ./src/trail { Trail, same_items_are_equal }
 
+part src/plain_vectors
 part src/points
 part src/models
 part src/motions
+part src/frames
 part src/measures
 part src/ideal_points
 part src/lines

@@ -50,58 +50,6 @@ pub fn signed_polygon_area(vertices: [Point]) -> F64 {
   area
 }
 
-// Returns the motion that slides one point to another, along the line through them.
-pub fn Motion.translation(from: Point, to: Point) -> Motion {
-  claim never panics
-
-  (start, end) = (outward_frame(from), outward_frame(to))
-  twist = outward_twist(start.last_turn, end.last_turn, direction_of(half_wedge(from, to)))
-  start.inverse().then(Motion { ..end, first_turn: flipped(twist) }) catch _ {
-    panic("two points are no farther apart than max_distance")
-  }
-}
-
-// Along a path, the outward direction turns by the angle that the path spans at the center, plus
-// the area that it sweeps. Unlike the bearings between its ends, that holds up as they meet.
-fn outward_twist(start: Vec2<F64>, end: Vec2<F64>, half_area: Vec2<F64>) -> Vec2<F64> {
-  proved require is_unit(start), is_unit(end), is_unit(half_area)
-
-  claim is_unit(result)
-
-  (span, area) = (turned(end, flipped(start)), turned(half_area, half_area))
-  direction_of(turned(span, area))
-}
-
-// Returns the motion that takes the center to a point, with the x axis facing another.
-pub fn Motion.placement(at: Point, facing: Point) -> Motion fails Refusal {
-  if at.coincides_with(facing) { fail :same_point }
-  facing_frame(at, facing)
-}
-
-// From near the rim, the ways to all distant points differ by less than a rounding error of an
-// ordinary angle. Measured from the outward direction they keep their digits, so this stores the
-// bearing as it is, and doesn't combine motions.
-fn facing_frame(at: Point, facing: Point) -> Motion {
-  Motion { ..outward_frame(at), first_turn: bearing(at, facing) }
-}
-
-// Returns the direction from one point to another, with the x axis leading away from the center.
-fn bearing(from: Point, to: Point) -> Vec2<F64> {
-  claim is_unit(result)
-
-  direction_of(seen_from(from, to))
-}
-
-// Returns a point's place in another's outward frame. Its length is the sinh of their distance.
-fn seen_from(origin: Point, point: Point) -> Vec2<F64> {
-  outward_frame(origin).inverse().carry(point.to_hyperboloid()).xy()
-}
-
-// Returns the point at a distance along a frame's x axis, or in another of its directions.
-fn point_along(frame: Motion, distance: F64, direction: Vec2<F64> = x_axis) -> Point {
-  lift(frame.carry(Vec3.of(direction * distance.sinh(), distance.cosh())).xy())
-}
-
 // Returns a vector whose angle is half the signed area of the triangle that two points make with
 // the center. For their places a and b in the disk it's (1 - a·b, a×b), arranged not to cancel.
 fn half_wedge(from: Point, to: Point) -> Vec2<F64> {

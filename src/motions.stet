@@ -12,8 +12,6 @@ const max_stretch = max_distance.exp()
 const max_frame_stretch = 2.0 * max_height * (1.0 + 1e-8)
 const max_turned_stretch = max_frame_stretch * (1.0 + 1e-7)
 
-const x_axis: Vec2<F64> = vec2(1.0, 0.0)
-
 // A Lorentz transformation of the hyperboloid, kept as four steps: flip y if is_mirrored, turn
 // about the center, slide along the x axis, and turn again.
 //
@@ -27,17 +25,6 @@ pub type Motion {
 }
   claim is_unit(@first_turn) and is_unit(@last_turn)
   claim 1.0 / max_stretch <= @stretch <= max_stretch
-
-// Whether a vector has a length of 1, to within rounding. Squaring the magnitudes lets the prover
-// see that their signs don't matter.
-spec fn is_unit(v: Vec2<F64>) -> Bool {
-  is_within(v, 1.01) and (v.x.abs() * v.x.abs() + v.y.abs() * v.y.abs() - 1.0).abs() <= 2e-15
-}
-
-spec fn is_within(v: Vec2<F64>, limit: F64) -> Bool { v.x.abs() <= limit and v.y.abs() <= limit }
-
-// Whether a vector points up within the cone, give or take rounding, and is far from overflowing.
-spec fn is_in_cone(v: Vec3<F64>) -> Bool { 0.99 <= v.z <= 1e19 and is_within(v.xy(), 1.02 * v.z) }
 
 spec fn Motion.magnification(self) -> F64 { max(@stretch, 1.0 / @stretch) }
 
@@ -59,6 +46,34 @@ pub fn Motion.rotation(angle: F64, around: Point = Point.center()) -> Motion fai
 pub fn Motion.mirror() -> Motion { Motion { is_mirrored: true } }
 
 pub fn Motion.reflection(line: Line) -> Motion { Motion.mirror().within(line.frame()) }
+
+// Returns the motion that slides one point to another, along the line through them.
+pub fn Motion.translation(from: Point, to: Point) -> Motion {
+  claim never panics
+
+  (start, end) = (outward_frame(from), outward_frame(to))
+  twist = outward_twist(start.last_turn, end.last_turn, direction_of(half_wedge(from, to)))
+  start.inverse().then(Motion { ..end, first_turn: flipped(twist) }) catch _ {
+    panic("two points are no farther apart than max_distance")
+  }
+}
+
+// Along a path, the outward direction turns by the angle that the path spans at the center, plus
+// the area that it sweeps. Unlike the bearings between its ends, that holds up as they meet.
+fn outward_twist(start: Vec2<F64>, end: Vec2<F64>, half_area: Vec2<F64>) -> Vec2<F64> {
+  proved require is_unit(start), is_unit(end), is_unit(half_area)
+
+  claim is_unit(result)
+
+  (span, area) = (turned(end, flipped(start)), turned(half_area, half_area))
+  direction_of(turned(span, area))
+}
+
+// Returns the motion that takes the center to a point, with the x axis facing another.
+pub fn Motion.placement(at: Point, facing: Point) -> Motion fails Refusal {
+  if at.coincides_with(facing) { fail :same_point }
+  facing_frame(at, facing)
+}
 
 // Returns the motion that does this one and then the next. It's as accurate as doing them in turn,
 // for any point that stays in range in between. It's refused if it would leave no point in range.
@@ -167,49 +182,4 @@ fn Motion.carry(self, vector: Vec3<F64>, norm: F64 = 1.0) -> Vec3<F64> {
   }
 
   Vec3.of(turned(vec2((ahead - behind) / 2.0, place.y), @last_turn), (ahead + behind) / 2.0)
-}
-
-// Returns the motion that does, where a frame puts the center, what this one does at the center.
-fn Motion.within(self, frame: Motion) -> Motion {
-  proved require @stretch == 1.0, frame.magnification() <= max_frame_stretch
-
-  claim never panics
-
-  frame.inverse().then(self).then(frame) catch _ {
-    panic("a trip to a frame and back is no longer than max_distance")
-  }
-}
-
-// Returns the motion that takes the center to a point, with the x axis leading away from the
-// center.
-fn outward_frame(point: Point) -> Motion {
-  claim result.magnification() <= max_frame_stretch
-
-  Motion { stretch: point.t + point.place().length(), last_turn: direction_of(point.place()) }
-}
-
-fn turned(place: Vec2<F64>, turn: Vec2<F64>) -> Vec2<F64> {
-  vec2(place.x * turn.x - place.y * turn.y, place.x * turn.y + place.y * turn.x)
-}
-
-fn flipped(place: Vec2<F64>) -> Vec2<F64> { vec2(place.x, -place.y) }
-
-fn flipped_if(is_flipped: Bool, place: Vec2<F64>) -> Vec2<F64> {
-  if is_flipped { flipped(place) } else { place }
-}
-
-// Returns a turn that makes the given one when it's done twice.
-fn half_turn(turn: Vec2<F64>) -> Vec2<F64> {
-  claim if is_within(turn, 3.0) { is_unit(result) }
-
-  direction_of(if turn.x >= 0.0 { vec2(1.0 + turn.x, turn.y) } else { vec2(turn.y, 1.0 - turn.x) })
-}
-
-// Scales a vector to a length of 1. For one so short that it stands for no distance at all, any
-// direction will do.
-fn direction_of(vector: Vec2<F64>) -> Vec2<F64> {
-  claim if is_within(vector, 1e29) { is_unit(result) }
-
-  length = vector.length()
-  if length < 1e-25 { x_axis } else { vector / length }
 }

@@ -33,21 +33,6 @@ fn lift(place: Vec2<F64>) -> Point {
 
 fn Point.place(self) -> Vec2<F64> { vec2(@x, @y) }
 
-fn unit_at(angle: F64) -> Vec2<F64> {
-  claim if succeeds { is_unit(result) }
-
-  check_finite(angle)
-  unit = vec2(angle.cos_full_range(), angle.sin_full_range())
-
-  // The prover can't follow sin and cos, so this checks them.
-  (x, y) = (unit.x.abs(), unit.y.abs())
-  if not (x <= 1.0 and y <= 1.0 and (x * x + y * y - 1.0).abs() <= 2e-15) {
-    panic("a cosine and a sine make a unit vector")
-  }
-
-  unit
-}
-
 // Returns the most that one operation's rounding moves a point that's this far from the center.
 pub fn Point.tolerance(self) -> F64 {
   claim 0.0 < result <= tolerance
