@@ -36,7 +36,7 @@ fn point_along(frame: Motion, distance: F64, direction: Vec2<F64> = x_axis) -> P
 }
 
 // Returns the motion that does, where a frame puts the center, what this one does at the center.
-fn Motion.within(self, frame: Motion) -> Motion {
+fn Motion.in_frame(self, frame: Motion) -> Motion {
   proved require @stretch == 1.0, frame.magnification() <= max_frame_stretch
 
   claim never panics

@@ -12,6 +12,11 @@ const max_stretch = max_distance.exp()
 const max_frame_stretch = 2.0 * max_height * (1.0 + 1e-8)
 const max_turned_stretch = max_frame_stretch * (1.0 + 1e-7)
 
+// The most stretch for half of a trip to a frame and back, and for half of the way out. They're a
+// little over max_frame_stretch and its square root, to allow for rounding.
+const max_half_round_trip = 485_165_640.0
+const max_half_way_out = 22_026.4752
+
 // A Lorentz transformation of the hyperboloid, kept as four steps: flip y if is_mirrored, turn
 // about the center, slide along the x axis, and turn again.
 //
@@ -19,8 +24,8 @@ const max_turned_stretch = max_frame_stretch * (1.0 + 1e-7)
 // distance as more were multiplied. These steps are a motion however their numbers were rounded.
 pub type Motion {
   pub readonly is_mirrored: Bool = false,
-  first_turn: Vec2<F64> = x_axis,  // A turn is the unit vector that it takes the x axis to.
-  stretch: F64 = 1.0,              // The slide's distance is the logarithm of this.
+  first_turn: Vec2<F64> = x_axis,
+  stretch: F64 = 1.0,  // The slide's distance is the logarithm of this.
   last_turn: Vec2<F64> = x_axis,
 }
   claim is_unit(@first_turn) and is_unit(@last_turn)
@@ -39,13 +44,13 @@ pub fn Motion.step(distance: F64, angle: F64 = 0.0) -> Motion fails Refusal {
 }
 
 pub fn Motion.rotation(angle: F64, around: Point = Point.center()) -> Motion fails Refusal {
-  Motion { last_turn: unit_at(angle) }.within(outward_frame(around))
+  Motion { last_turn: unit_at(angle) }.in_frame(outward_frame(around))
 }
 
 // Returns the reflection in the x axis.
 pub fn Motion.mirror() -> Motion { Motion { is_mirrored: true } }
 
-pub fn Motion.reflection(line: Line) -> Motion { Motion.mirror().within(line.frame()) }
+pub fn Motion.reflection(line: Line) -> Motion { Motion.mirror().in_frame(line.frame()) }
 
 // Returns the motion that slides one point to another, along the line through them.
 pub fn Motion.translation(from: Point, to: Point) -> Motion {
@@ -93,7 +98,7 @@ pub fn Motion.then(self, next: Motion) -> Motion fails Refusal {
   sum = (@stretch * next.stretch).sqrt()
   difference = (@stretch / next.stretch).sqrt()
   prove 1e-18 <= sum <= 1e18 and 1e-18 <= difference <= 1e18
-  (before, stretch, after) = as_one_slide(half_turn(middle_turn), sum, difference)
+  (before, stretch, after) = as_one_slide(half_of_turn(middle_turn), sum, difference)
   if stretch > max_stretch { fail :too_near_rim }
 
   // The turns are scaled back to a length of 1, so that errors in their length can't build up.
@@ -112,9 +117,10 @@ fn as_one_slide(half: Vec2<F64>, sum: F64, difference: F64) -> (Vec2<F64>, F64, 
 
   claim is_within(result.0, 3.0) and result.1 >= 0.99 and is_within(result.2, 3.0)
 
-  // The limits are a little over max_frame_stretch, and its square root.
-  claim if are_within(sum, difference, 485_165_640.0) { result.1 <= max_stretch }
-  claim if are_within(sum, difference, 22_026.4752) { result.1 <= max_turned_stretch }
+  claim if both_magnify_at_most(sum, difference, max_half_round_trip) { result.1 <= max_stretch }
+  claim if both_magnify_at_most(sum, difference, max_half_way_out) {
+    result.1 <= max_turned_stretch
+  }
 
   // As a map of the disk they're z -> (a z + b) / (b* z + a*), for these complex a and b, whose
   // sizes and directions give the answer.
@@ -123,19 +129,19 @@ fn as_one_slide(half: Vec2<F64>, sum: F64, difference: F64) -> (Vec2<F64>, F64, 
   prove is_within(a, 1e19) and is_within(b, 1e19)
   prove is_unit(direction_of(a)) and is_unit(direction_of(b))
   root_stretch = b.length() + (1.0 + b.length_squared()).sqrt()
-  proof if are_within(sum, difference, 485_165_640.0) {
-    turn_only_shortens(half, sum, difference, 485_165_640.0)
+  proof if both_magnify_at_most(sum, difference, max_half_round_trip) {
+    turn_only_shortens(half, sum, difference, max_half_round_trip)
   }
 
-  proof if are_within(sum, difference, 22_026.4752) {
-    turn_only_shortens(half, sum, difference, 22_026.4752)
+  proof if both_magnify_at_most(sum, difference, max_half_way_out) {
+    turn_only_shortens(half, sum, difference, max_half_way_out)
   }
 
   before = turned(direction_of(a), flipped(direction_of(b)))
   (before, root_stretch * root_stretch, turned(direction_of(a), direction_of(b)))
 }
 
-spec fn are_within(a: F64, b: F64, limit: F64) -> Bool {
+spec fn both_magnify_at_most(a: F64, b: F64, limit: F64) -> Bool {
   1.0 / limit <= a <= limit and 1.0 / limit <= b <= limit
 }
 

@@ -50,7 +50,7 @@ fn flipped_if(is_flipped: Bool, place: Vec2<F64>) -> Vec2<F64> {
 }
 
 // Returns a turn that makes the given one when it's done twice.
-fn half_turn(turn: Vec2<F64>) -> Vec2<F64> {
+fn half_of_turn(turn: Vec2<F64>) -> Vec2<F64> {
   claim if is_within(turn, 3.0) { is_unit(result) }
 
   direction_of(if turn.x >= 0.0 { vec2(1.0 + turn.x, turn.y) } else { vec2(turn.y, 1.0 - turn.x) })
