@@ -1,6 +1,5 @@
 import hyperbolic { Board }
 import random
-import ./samples { all_shapes }
 import ./walks { any_board, any_tile, follow }
 
 // Games save these, so they must never change.

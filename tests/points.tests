@@ -1,4 +1,4 @@
-import hyperbolic { Point, Refusal, max_radius }
+import hyperbolic { IdealPoint, Point, Refusal, max_radius }
 import math { pi }
 import random
 import ./samples { any_pair, any_point, rounds, tolerance_of, true_distance }
@@ -46,6 +46,14 @@ test "a point has Klein coordinates, even if it's too far out to come back from 
   klein = Point.polar(12.0, 1.0).to_klein()
   expect klein.x.is_near(0.540302, 1e-6) and klein.y.is_near(0.841471, 1e-6)
   expect Point.from_klein(klein.x, klein.y) fails :too_near_rim
+}
+
+test "an ideal point comes back from the half-plane" {
+  x = each(0.0, 1.0, -0.3, 250.0)
+  expect IdealPoint.from_half_plane(x).to_half_plane() is some(back) and back.is_near(x, 1e-10)
+  expect IdealPoint.from_half_plane(1.0).angle() == 0.0
+  expect IdealPoint.from_half_plane(each(1e15, -1e308)).to_half_plane() is none
+  expect IdealPoint.from_half_plane(F64.infinity()) fails :not_finite
 }
 
 // Most other tests take their margins from these, so they would all loosen along with them.
