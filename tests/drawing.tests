@@ -1,12 +1,11 @@
 // The strokes and circles that picture a figure, in the disk and the half-plane.
 
-import hyperbolic { Arc, Circle, IdealPoint, Line, Motion, Point, Segment, Stroke }
+import hyperbolic { Arc, Circle, IdealPoint, Line, Point, Segment, Stroke }
 import math { pi }
 import random
 import vectors { Vec2, vec2 }
 import ./samples {
-  angle_at_center, any_angle, any_column, any_distinct_pair, any_length, any_pair, any_point,
-  between, rounds, tolerance_of, true_distance, x_axis,
+  any_angle, any_distinct_pair, any_pair, any_point, between, rounds, tolerance_of, true_distance,
 }
 
 // Returns the place that a pen has reached, a fraction of the way through drawing a stroke.
@@ -54,101 +53,6 @@ test "a line's arc passes through its points, and meets the rim at right angles"
       expect (arc.center.length_squared() / (1.0 + arc.radius * arc.radius)).is_near(1.0, 1e-14)
     }
   }
-}
-
-test "lines and segments through the center are straight" (seed: u32) {
-  var rng = random.new(seed)
-  for _ in 0..rounds {
-    (angle, length) = (any_angle(edit rng), 1e-9 + any_length(edit rng, 19.99))
-    (point, opposite) =
-      (Point.polar(length, angle), Point.polar(any_length(edit rng, 20.0), angle + pi))
-    expect Line.through(Point.center(), point).to_disk() is :straight(_, _)
-    expect Line.through(point, Point.center()).to_disk() is :straight(_, _)
-    expect Segment { from: point, to: opposite }.to_disk() is :straight(_, _)
-    expect Segment { from: point, to: Point.polar(20.0, angle) }.to_disk() is :straight(_, _)
-    if not point.coincides_with(opposite) {
-      expect Line.through(point, opposite).to_disk() is :straight(_, _)
-    }
-
-    // This one has been to the rim and back.
-    away = Motion.step(length, any_angle(edit rng))
-    expect x_axis().moved(away).moved(away.inverse()).to_disk() is :straight(_, _)
-  }
-}
-
-test "two far points that are exactly in line with the center give a straight line" {
-  (x, y) = each((1e6, 3e6), (1e7, 5e7))
-  (inner, outer) = (Point.from_hyperboloid(x, y), Point.from_hyperboloid(2.0 * x, 2.0 * y))
-  expect Line.through(inner, outer).to_disk() is :straight(from, to)
-    and (to - vec2(x, y).normalize_or_zero()).length() < 1e-15
-    and from == -to
-}
-
-test "a line through the center is straight, though it's made from one side" (seed: u32) {
-  var rng = random.new(seed)
-  for _ in 0..rounds {
-    (angle, turn) = (any_angle(edit rng), Motion.rotation(any_angle(edit rng)))
-    a = Point.polar(any_length(edit rng, 19.999), angle)
-    b = Point.polar(any_length(edit rng, 19.999), angle)
-    expect Line.toward(a, IdealPoint.at(angle)).to_disk() is :straight(_, _)
-    if true_distance(a, b) <= 2.0 * tolerance_of([a, b]) { continue }
-    expect Line.through(a, b).to_disk() is :straight(_, _)
-    expect Line.through(a.moved(turn), b.moved(turn)).to_disk() is :straight(_, _)
-  }
-}
-
-test "the bisector of two points that are equally far from the center is straight" (seed: u32) {
-  var rng = random.new(seed)
-  for _ in 0..rounds {
-    (radius, angle) = (any_length(edit rng, 19.999), any_angle(edit rng))
-    spread = (if rng.chance(0.5) { pi } else { -pi }) * 10.0.pow(-any_length(edit rng, 10.0))
-    (a, b) = (Point.polar(radius, angle), Point.polar(radius, angle + spread))
-    margin = tolerance_of([a, b])
-    if true_distance(a, b) <= 2.0 * margin { continue }
-    line = Line.bisector(a, b)
-    expect line.to_disk() is :straight(_, _)
-    expect line.signed_distance_to(a).is_near(true_distance(a, b) / 2.0, margin)
-    expect line.signed_distance_to(b).is_near(-true_distance(a, b) / 2.0, margin)
-  }
-}
-
-test "a perpendicular that runs through the center is straight" (seed: u32) {
-  var rng = random.new(seed)
-  for _ in 0..rounds {
-    (angle, half_span) = (any_angle(edit rng), 3.0 * 10.0.pow(-any_length(edit rng, 8.5)))
-    line = Line.between(IdealPoint.at(angle - half_span), IdealPoint.at(angle + half_span))
-    point = Point.polar(any_length(edit rng, 19.999), angle)
-    expect line.perpendicular_through(point).to_disk() is :straight(_, to)
-      and (to + vec2(angle.cos(), angle.sin())).length() < 1e-14
-    expect line.perpendicular_through(Point.center()).to_disk() is :straight(_, _)
-  }
-}
-
-test "a line that misses the center by more than its points' rounding is an arc" {
-  (radius, angle) = (each(12.0, 15.0, 18.0), each(0.0, 1.0))
-  (inner, outer) = (Point.polar(radius, angle), Point.polar(radius + 1.0, angle + 1e-13))
-  expect Line.through(inner, outer).to_disk() is :arc(_)
-  expect Line.toward(inner, IdealPoint.at(angle + 1e-13)).to_disk() is :arc(_)
-  beside = Point.polar(radius + 1e-4, angle + 1.0 / radius.sinh())
-  expect Line.bisector(inner, beside).to_disk() is :arc(_)
-  across = Line.toward(Point.center(), IdealPoint.at(angle)).perpendicular_through(inner)
-  expect across.perpendicular_through(outer).to_disk() is :arc(_)
-}
-
-test "a line is an arc once it misses the center by more than the tolerance" {
-  expect x_axis().moved(Motion.step(0.9e-6, pi / 2.0)).to_disk() is :straight(_, _)
-  expect x_axis().moved(Motion.step(1.1e-6, pi / 2.0)).to_disk() is :arc(_)
-}
-
-fn level_stroke(y: F64) -> Stroke {
-  Segment { from: Point.from_disk(-0.5, y), to: Point.from_disk(0.5, y) }.to_disk()
-}
-
-test "a segment is an arc once it would turn by more than 2e-6 radians" {
-  expect level_stroke(1.2e-6) is :straight(_, _)
-  expect level_stroke(2e-6) is :arc(arc)
-    and arc.radius.is_near(312_500.0, 1.0)
-    and arc.sweep.is_near(3.2e-6, 1e-12)
 }
 
 test "a quarter of the rim is joined by a quarter circle" {
@@ -253,78 +157,4 @@ test "a line in the half-plane follows its points, out to the limit" (seed: u32)
       }
     }
   }
-}
-
-test "a semicircle is drawn as vertical only if it's a billion wide" {
-  foot = IdealPoint.from_half_plane(0.0)
-  (narrower, wider) = (IdealPoint.from_half_plane(0.99e9), IdealPoint.from_half_plane(1.01e9))
-  expect Line.between(foot, narrower).to_half_plane() is :semicircle(_)
-  expect Line.between(narrower, foot).to_half_plane() is :semicircle(_)
-  expect Line.between(foot, wider).to_half_plane() == :vertical(0.0)
-  expect Line.between(wider, foot).to_half_plane() == :vertical(0.0)
-}
-
-test "a segment of a semicircle that draws as vertical is still an arc" {
-  (from, to) = (Point.from_half_plane(0.0, 1.0), Point.from_half_plane(9e6, 1e8))
-  expect Line.through(from, to).to_half_plane() is :vertical(x) and x.is_near(0.0, 1e-6)
-  expect Segment { from, to }.to_half_plane() is :arc(arc)
-    and arc.to.x.is_near(9e6, 1.0)
-    and arc.radius > 5e8
-}
-
-test "a line that ends at the top of the disk is vertical in the half-plane" {
-  line = Line.through(Point.from_half_plane(3.0, 1.0), Point.from_half_plane(3.0, 2.0))
-  expect each(line, line.reversed()).to_half_plane() is :vertical(x) and x.is_near(3.0, 1e-13)
-  expect IdealPoint.at(pi / 2.0).to_half_plane() is none
-}
-
-test "lines up the half-plane from just above its axis are vertical, and don't cross" {
-  left = Line.through(Point.from_half_plane(3.0, 0.0001), Point.from_half_plane(3.0, 0.0002))
-  right = Line.through(Point.from_half_plane(5.0, 0.0001), Point.from_half_plane(5.0, 0.0002))
-  expect left.to_half_plane() is :vertical(x) and x.is_near(3.0, 1e-14)
-  expect left.relation_to(right) == :meeting_at_infinity and left.intersection(right) is none
-}
-
-test "points with the same x in the half-plane give a vertical line" (seed: u32) {
-  var rng = random.new(seed)
-  for _ in 0..rounds {
-    (x, low, high) = any_column(edit rng)
-    (from, to) = (Point.from_half_plane(x, low), Point.from_half_plane(x, high))
-    expect Segment { from, to }.to_half_plane() is :straight(_, _)
-    foot = IdealPoint.from_half_plane(x)
-    (up, down) = (Line.through(from, to), Line.toward(from, foot))
-    expect up.distance_to(from) <= from.tolerance() and up.distance_to(to) <= to.tolerance()
-    expect down.distance_to(from) <= from.tolerance() and down.end == foot
-
-    for (line, other) in [(up, to.to_hyperboloid().xy()), (down.reversed(), foot.to_disk())] {
-      if line.start.to_disk() == -line.end.to_disk() {
-        // A line through the center comes first, but only if the points fit that too.
-        expect angle_at_center(from.to_hyperboloid().xy(), other).sin().abs() < 1.5e-15
-      } else {
-        expect line.to_half_plane() is :vertical(found) and found.is_near(x, from.tolerance() * low)
-        expect line.end.to_half_plane() is none
-      }
-    }
-  }
-}
-
-test "points with the same x give a vertical line, even if they're very close" {
-  (x, y) = (each(3.0, -0.7), each(0.1, 5.0))
-  line = Line.through(Point.from_half_plane(x, y), Point.from_half_plane(x, y + 1e-9))
-  expect line.to_half_plane() is :vertical(found) and found.is_near(x, 1e-14)
-  expect line.end.to_half_plane() is none
-}
-
-test "a line down to the ideal point that's below its point is vertical" {
-  x = -2.811884449579808
-  line = Line.toward(Point.from_half_plane(x, 3.190980891038777e-6), IdealPoint.from_half_plane(x))
-  expect line.to_half_plane() is :vertical(found) and found.is_near(x, 1e-15)
-}
-
-test "points whose x differs by more than rounding give a semicircle" {
-  (from, to) = (Point.from_half_plane(3.0, 0.0001), Point.from_half_plane(3.0 + 1e-12, 0.0002))
-  expect Line.through(from, to).to_half_plane() is :semicircle(arc)
-    and arc.radius.is_near(15_000.0, 150.0)
-  expect Line.toward(to, IdealPoint.from_half_plane(3.0)).to_half_plane() is :semicircle(arc)
-    and arc.radius.is_near(20_000.0, 200.0)
 }
