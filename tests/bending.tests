@@ -24,13 +24,13 @@ test "a line through far points is straight, and stays so when the line itself i
     and (to - vec2(0.764842, 0.644218)).length() < 1e-6
 }
 
-test "one move of its points can bend it, if they were far enough out" {
+test "one move of its points can bend a straight line, if they were far enough out" {
   expect line_after_step(12.0).to_disk() is :straight(_, _)
   expect line_after_step(19.0).to_disk() is :arc(_)
   expect line_after_step(19.0).distance_to(Point.center()).is_near(0.053, 0.001)
 }
 
-test "README.md's table holds at any angle" {
+test "README.md's table of how far moved points miss the center holds at any angle" {
   (inner, limit) = each((9.0, 1.6e-8), (12.0, 6.2e-6), (14.0, 3.4e-4), (17.0, 0.14), (19.0, 2.7))
   for tenths in 0..63 {
     expect line_after_step(inner, F64(tenths) / 10.0).distance_to(Point.center()) <= limit
@@ -83,7 +83,7 @@ test "points that are moved along a diameter miss the center by no more than the
   expect worst <= 1.0
 }
 
-test "so does a line from a moved point toward an ideal point" (seed: u32) {
+test "a line from a moved point to an ideal point misses by no more than the limit" (seed: u32) {
   var rng = random.new(seed)
   for _ in 0..rounds {
     (angle, before, after) =
@@ -116,7 +116,7 @@ test "moved points with the same x miss their vertical by no more than the limit
   expect 0.0 < worst <= 1.0
 }
 
-test "that's so for any line, and any motions" (seed: u32) {
+test "points of any line miss it by no more than the limit, after any motions" (seed: u32) {
   var rng = random.new(seed), worst = 0.0
   for _ in 0..rounds {
     line = any_line(edit rng)

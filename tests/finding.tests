@@ -8,7 +8,7 @@ import ./samples {
 }
 import ./walks { Bearing, any_tile, any_view, carried, pentagon_view }
 
-// The ticket gives each of its distances and angles to within 1e-6.
+// The distances and angles that these two are given have been rounded to six places.
 fn expect_at(view: BoardView, name: Str, point: Point, distance: F64, angle: F64) {
   shown = view.point_on_screen(view.board.tile_named(name), point)
   expect true_distance(shown, Point.center()).is_near(distance, 1e-6)

@@ -135,7 +135,7 @@ test "listed tiles fit together and a click finds each, on every board, near and
   }
 }
 
-test "that's so out to the largest radius" {
+test "listed tiles fit together and a click finds each, out to the largest radius" {
   set_time_limit(120s)
   board = each(Board(3, 12), Board(12, 12))
   var rng = random.new(2), view = BoardView(board, any_tile(edit rng, board, 100))
@@ -190,7 +190,7 @@ test "a listing has every tile that its radius reaches, and none 1e-6 beyond" (s
   }
 }
 
-test "that's so for the farthest tile that can be listed" {
+test "the radius decides whether even the farthest tile is listed" {
   set_time_limit(120s)
   board = each(Board(3, 12), Board(12, 12))
   var view = BoardView(board, board.home())

@@ -94,7 +94,7 @@ test "an SVG path draws every stroke between its own ends" (seed: u32) {
   expect_strokes_in_place(strokes)
 }
 
-test "that's so for a cluster of small strokes, anywhere out to the rim" (seed: u32) {
+test "an SVG path draws a cluster of small strokes in place, anywhere out to the rim" (seed: u32) {
   var rng = random.new(seed)
   (place, size) = (any_motion(edit rng, 18.0), 10.0.pow(-any_length(edit rng, 9.0)))
   edges = List.filled_by(rounds, _ => {

@@ -91,7 +91,7 @@ test "around home, each place is one tile with one numbering, on every board" {
   }
 }
 
-test "that's so far from home too, and the way back from there ends at home" {
+test "far from home, each place is one tile with one numbering, and the way back ends at home" {
   set_time_limit(120s)
   var rng = random.new(3)
   bearing = each(Bearing.all)
