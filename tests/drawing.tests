@@ -62,7 +62,7 @@ test "a quarter of the rim is joined by a quarter circle" {
     and arc.sweep.is_near(-pi / 2.0, 1e-15)
 }
 
-test "a circle's pictures pass through its points" (seed: u32) {
+test "a circle's points are on its pictures, to within their own tolerance" (seed: u32) {
   var rng = random.new(seed)
   for _ in 0..rounds {
     circle = Circle(any_point(edit rng, 10.0), between(edit rng, 0.0, 9.0))
@@ -74,7 +74,7 @@ test "a circle's pictures pass through its points" (seed: u32) {
   }
 }
 
-test "a circle's points are on it and on its pictures, out to the limit" (seed: u32) {
+test "a circle through any point is drawn through it, and its own points are on it" (seed: u32) {
   var rng = random.new(seed)
   for _ in 0..rounds {
     (center, on_it) = any_pair(edit rng)
@@ -93,23 +93,6 @@ test "a circle's points are on it and on its pictures, out to the limit" (seed: 
   }
 }
 
-test "strokes in the half-plane pass through their points" (seed: u32) {
-  var rng = random.new(seed)
-  for _ in 0..rounds {
-    (from, to) = any_distinct_pair(edit rng, 5.0)
-    middle = from.midpoint(to).to_half_plane()
-    stroke = Segment { from, to }.to_half_plane()
-    expect joins(stroke, from.to_half_plane(), to.to_half_plane(), middle)
-    match Line.through(from, to).to_half_plane() {
-      :vertical(x) => expect x.is_near(middle.x, 1e-6 * middle.y)
-      :semicircle(arc) => {
-        expect joins(:arc(arc), arc.from, arc.to, middle)
-        expect arc.center.y == 0.0 and pen_at(:arc(arc), 0.5).y > 0.0
-      }
-    }
-  }
-}
-
 // Whether an arc passes through a point's place in the half-plane, to within a hyperbolic distance
 // and the rounding of its own center and radius.
 fn passes(arc: Arc, point: Point, margin: F64) -> Bool {
@@ -118,13 +101,19 @@ fn passes(arc: Arc, point: Point, margin: F64) -> Bool {
   (place - arc.center).length().is_near(arc.radius, margin * place.y + rounding)
 }
 
-test "a segment in the half-plane follows its points, out to the limit" (seed: u32) {
+test "a segment in the half-plane follows its points" (seed: u32) {
+  (radius, is_near) = each((5.0, true), (19.999, false))
   var rng = random.new(seed)
   for _ in 0..rounds {
-    (a, b) = any_pair(edit rng)
+    (a, b) = any_pair(edit rng, radius)
     (point, margin) = (a.toward(b, rng.float()), tolerance_of([a, b]))
     (start, end, via) = (a.to_half_plane(), b.to_half_plane(), point.to_half_plane())
-    match Segment { from: a, to: b }.to_half_plane() {
+    stroke = Segment { from: a, to: b }.to_half_plane()
+    if is_near {
+      expect joins(stroke, start, end, a.midpoint(b).to_half_plane())
+    }
+
+    match stroke {
       :straight(from, to) => {
         expect from == start and to == end
         way = (to - from).normalize_or_zero()
@@ -140,17 +129,23 @@ test "a segment in the half-plane follows its points, out to the limit" (seed: u
   }
 }
 
-test "a line in the half-plane follows its points, out to the limit" (seed: u32) {
+test "a line in the half-plane follows its points" (seed: u32) {
+  (radius, is_near) = each((5.0, true), (19.999, false))
   var rng = random.new(seed)
   for _ in 0..rounds {
-    (a, b) = any_distinct_pair(edit rng)
+    (a, b) = any_distinct_pair(edit rng, radius)
     (line, margin) = (Line.through(a, b), tolerance_of([a, b]))
+    middle = a.midpoint(b).to_half_plane()
     match line.to_half_plane() {
-      :vertical(x) => for place in [a.to_half_plane(), b.to_half_plane()] {
-        // It may stand for a semicircle that's a billion wide.
-        expect x.is_near(place.x, (margin + 2e-9 * place.y) * place.y)
+      :vertical(x) => {
+        if is_near { expect x.is_near(middle.x, 1e-6 * middle.y) }
+        for place in [a.to_half_plane(), b.to_half_plane()] {
+          // It may stand for a semicircle that's a billion wide.
+          expect x.is_near(place.x, (margin + 2e-9 * place.y) * place.y)
+        }
       }
       :semicircle(arc) => {
+        if is_near { expect joins(:arc(arc), arc.from, arc.to, middle) }
         expect [a, a.midpoint(b), b].all(on => passes(arc, on, margin))
         expect arc.from.x == line.start.to_half_plane() and arc.to.x == line.end.to_half_plane()
         expect arc.center.y == 0.0 and pen_at(:arc(arc), 0.5).y > 0.0

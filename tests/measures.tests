@@ -97,25 +97,17 @@ test "a translation that goes almost nowhere doesn't twist" (seed: u32) {
 }
 
 test "a placement takes the x axis through both points" (seed: u32) {
+  radius = each(9.0, 19.999)
   var rng = random.new(seed)
   for _ in 0..rounds {
-    (a, b) = (any_point(edit rng, 9.0), any_point(edit rng, 9.0))
+    (a, b) = any_pair(edit rng, radius)
     if a.coincides_with(b) { continue }
-    frame = Motion.placement(a, b)
-    expect is_same_point(Point.center().moved(frame), a)
-    expect is_same_point(Point.polar(true_distance(a, b), 0.0).moved(frame), b, [a])
-  }
-}
-
-test "a placement faces its second point, out to the limit" (seed: u32) {
-  var rng = random.new(seed)
-  for _ in 0..rounds {
-    (a, b) = any_distinct_pair(edit rng)
     (frame, whole) = (Motion.placement(a, b), true_distance(a, b))
     along = Point.polar(min(whole, 19.999), 0.0)
     (ahead, margin) = (along.moved(frame), tolerance_of([a, b, along]))
     expect is_same_point(Point.center().moved(frame), a) and not frame.is_mirrored
     expect true_distance(ahead, b).is_near(max(whole - 19.999, 0.0), margin)
+    if whole <= 19.999 { expect is_same_point(ahead, b, [a]) }
   }
 }
 
@@ -170,8 +162,5 @@ test "a tiny triangle has its Euclidean area" {
 test "fewer than three vertices have no area" {
   (a, b) = (Point.polar(1.0, 2.0), Point.polar(2.0, 1.0))
   expect polygon_area([]) == 0.0 and polygon_area([a]) == 0.0 and polygon_area([a, b]) < 1e-15
-}
-
-test "two far vertices have no area at all" {
   expect signed_polygon_area([Point.polar(10.0, 1.0), Point.polar(10.0, 1.0001)]) == 0.0
 }

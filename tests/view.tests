@@ -6,13 +6,17 @@ import ./samples {
   tolerance_of, true_distance,
 }
 
-test "dragging and looking bring the right points to the right places" (seed: u32) {
+fn expect_look(edit view: View, target: Point) {
+  before = view.focus
+  view.look_at(target)
+  expect is_same_point(view.focus, target, [before])
+  expect is_same_point(target.moved(view.motion), Point.center(), [before, target])
+}
+
+test "a look, and then a short drag in any direction, put their points in place" (seed: u32) {
   var rng = random.new(seed), view = View.new()
   for _ in 0..rounds {
-    (before, target) = (view.focus, any_point(edit rng, 13.0))
-    view.look_at(target)
-    expect is_same_point(view.focus, target, [before])
-    expect is_same_point(target.moved(view.motion), Point.center(), [before, target])
+    expect_look(edit view, any_point(edit rng, 13.0))
 
     (from, to) = (any_point(edit rng, 3.0), any_point(edit rng, 3.0))
     grabbed = from.moved(view.motion.inverse())
@@ -21,14 +25,11 @@ test "dragging and looking bring the right points to the right places" (seed: u3
   }
 }
 
-test "dragging and looking are right out to the limit" (seed: u32) {
+test "a look anywhere, and then a drag toward the center, put their points in place" (seed: u32) {
   var rng = random.new(seed), view = View.new()
   for _ in 0..rounds {
     (target, grabbed) = any_pair(edit rng)
-    before = view.focus
-    view.look_at(target)
-    expect is_same_point(view.focus, target, [before])
-    expect is_same_point(target.moved(view.motion), Point.center(), [before, target])
+    expect_look(edit view, target)
 
     // Dragging toward the screen's center keeps the new focus between two points that are in range.
     if true_distance(target, grabbed) > 19.999 { continue }
