@@ -2,8 +2,8 @@ import hyperbolic { Circle, Line, Motion, Point }
 import math { pi, tau }
 import random
 import ./samples {
-  any_angle, any_distinct_pair, any_motion, any_neighbor, any_pair, any_point, between,
-  is_same_point, rounds, tolerance_of, true_distance, x_axis,
+  any_angle, any_distinct_pair, any_motion, any_neighbor, any_pair, any_point, between, circle_at,
+  circle_through, is_same_point, rounds, tolerance_of, true_distance, x_axis,
 }
 
 test "a circle's size is Euclidean when it's small, and grows exponentially" {
@@ -83,8 +83,8 @@ test "two circles through a point meet, at points that are on both" (seed: u32) 
     (a, b) = any_distinct_pair(edit rng, 6.0)
     point = any_point(edit rng, 6.0)
     motion = any_motion(edit rng, 1.0)
-    first = Circle(a, true_distance(a, point)).moved(motion)
-    second = Circle(b, true_distance(b, point)).moved(motion)
+    first = circle_through(point, a).moved(motion)
+    second = circle_through(point, b).moved(motion)
     found = first.intersections_with_circle(second)
     expect not found.is_empty() and found.size == second.intersections_with_circle(first).size
     for meeting in found {
@@ -102,7 +102,7 @@ test "far circles of unequal size meet at points that are on both" (seed: u32) {
     // The other common point is this one's reflection, which is as near to a, and so in range.
     (a, b) = any_distinct_pair(edit rng, 15.0)
     point = any_neighbor(edit rng, a)
-    (first, second) = (Circle(a, true_distance(a, point)), Circle(b, true_distance(b, point)))
+    (first, second) = (circle_through(point, a), circle_through(point, b))
     for found in [
       first.intersections_with_circle(second),
       second.intersections_with_circle(first),
@@ -134,49 +134,57 @@ test "circles meet at the corners of an equilateral triangle, right and then lef
 
 test "huge circles around far points meet accurately near the center" {
   (a, b, point) = (Point.polar(20.0, 0.0), Point.polar(20.0, 2.0), Point.polar(1.0, 4.0))
-  found =
-    Circle(a, true_distance(a, point)).intersections_with_circle(Circle(b, true_distance(b, point)))
+  found = circle_through(point, a).intersections_with_circle(circle_through(point, b))
   expect found is [:point(right), :point(left)]
     and (is_same_point(right, point, [a]) or is_same_point(left, point, [a]))
 }
 
-fn on_axis(center: F64, radius: F64) -> Circle { Circle(Point.polar(center, 0.0), radius) }
-
 test "circles that touch, from outside or inside, meet once" {
-  (other, at) = each((on_axis(4.0, 1.0), 3.0), (on_axis(2.5, 0.5), 3.0), (on_axis(2.0, 3.0), -1.0))
-  expect on_axis(1.0, 2.0).intersections_with_circle(other) is [:point(only)]
+  (other, at) = each(
+    (circle_at(4.0, 0.0, 1.0), 3.0),
+    (circle_at(2.5, 0.0, 0.5), 3.0),
+    (circle_at(2.0, 0.0, 3.0), -1.0),
+  )
+  expect circle_at(1.0, 0.0, 2.0).intersections_with_circle(other) is [:point(only)]
     and is_same_point(only, Point.polar(at, 0.0))
 }
 
 test "circles that are apart or nested don't meet" {
-  other = each(on_axis(4.0, 0.9), on_axis(1.5, 1.0), on_axis(1.5, 3.0), on_axis(1.0, 1.0))
-  expect on_axis(1.0, 2.0).intersections_with_circle(other).is_empty()
-  expect other.intersections_with_circle(on_axis(1.0, 2.0)).is_empty()
+  other = each(
+    circle_at(4.0, 0.0, 0.9),
+    circle_at(1.5, 0.0, 1.0),
+    circle_at(1.5, 0.0, 3.0),
+    circle_at(1.0, 0.0, 1.0),
+  )
+  expect circle_at(1.0, 0.0, 2.0).intersections_with_circle(other).is_empty()
+  expect other.intersections_with_circle(circle_at(1.0, 0.0, 2.0)).is_empty()
 }
 
 test "a far point's rounding is allowed for, even by a circle around the center" {
   far = Point.polar(19.0, 0.0)
-  expect on_axis(0.0, 19.0 - 1e-7).contains(far) and not on_axis(0.0, 19.0 - 1e-6).contains(far)
-  expect on_axis(0.0, 18.0 - 1e-7).intersections_with_circle(Circle(far, 1.0)) is [:point(_)]
-  expect on_axis(0.0, 18.0 - 1e-6).intersections_with_circle(Circle(far, 1.0)).is_empty()
+  expect circle_at(0.0, 0.0, 19.0 - 1e-7).contains(far)
+    and not circle_at(0.0, 0.0, 19.0 - 1e-6).contains(far)
+  expect circle_at(0.0, 0.0, 18.0 - 1e-7).intersections_with_circle(Circle(far, 1.0)) is [:point(_)]
+  expect circle_at(0.0, 0.0, 18.0 - 1e-6).intersections_with_circle(Circle(far, 1.0)).is_empty()
 }
 
 test "a circle with no radius is a point" {
-  expect on_axis(1.0, 0.0).intersections_with_line(x_axis()) is [:point(_)]
-  expect on_axis(1.0, 0.0).intersections_with_circle(on_axis(3.0, 2.0)) is [:point(_)]
+  expect circle_at(1.0, 0.0, 0.0).intersections_with_line(x_axis()) is [:point(_)]
+  expect circle_at(1.0, 0.0, 0.0).intersections_with_circle(circle_at(3.0, 0.0, 2.0)) is [:point(_)]
 }
 
 test "a circle needs only its center in range, and a radius of up to 40" {
-  largest = on_axis(0.0, 40.0)
+  largest = circle_at(0.0, 0.0, 40.0)
   expect largest.point_at(0.0) fails :too_near_rim
-  expect on_axis(0.0, 40.00001) fails :too_near_rim
-  expect on_axis(19.0, 5.0).moved(Motion.step(0.9, 0.0)) succeeds
-  expect on_axis(19.0, 5.0).moved(Motion.step(1.1, 0.0)) fails :too_near_rim
+  expect circle_at(0.0, 0.0, 40.00001) fails :too_near_rim
+  expect circle_at(19.0, 0.0, 5.0).moved(Motion.step(0.9, 0.0)) succeeds
+  expect circle_at(19.0, 0.0, 5.0).moved(Motion.step(1.1, 0.0)) fails :too_near_rim
 }
 
 test "what a circle refuses" {
-  expect on_axis(0.0, -1.0) fails :negative_radius
-  expect on_axis(0.0, F64.nan()) fails :not_finite
-  expect on_axis(0.0, 41.0) fails :too_near_rim
-  expect on_axis(1.0, 2.0).intersections_with_circle(on_axis(1.0, 2.0)) fails :same_circle
+  expect circle_at(0.0, 0.0, -1.0) fails :negative_radius
+  expect circle_at(0.0, 0.0, F64.nan()) fails :not_finite
+  expect circle_at(0.0, 0.0, 41.0) fails :too_near_rim
+  expect circle_at(1.0, 0.0, 2.0)
+    .intersections_with_circle(circle_at(1.0, 0.0, 2.0)) fails :same_circle
 }

@@ -5,7 +5,8 @@ import math { pi }
 import random
 import vectors { Vec2, vec2 }
 import ./samples {
-  any_angle, any_distinct_pair, any_pair, any_point, between, rounds, tolerance_of, true_distance,
+  any_angle, any_distinct_pair, any_pair, any_point, between, circle_through, rounds, tolerance_of,
+  true_distance,
 }
 
 // Returns the place that a pen has reached, a fraction of the way through drawing a stroke.
@@ -78,7 +79,7 @@ test "a circle through any point is drawn through it, and its own points are on 
   var rng = random.new(seed)
   for _ in 0..rounds {
     (center, on_it) = any_pair(edit rng)
-    circle = Circle(center, true_distance(center, on_it))
+    circle = circle_through(on_it, center)
     (disk, half, margin) = (circle.to_disk(), circle.to_half_plane(), tolerance_of([center, on_it]))
     expect (on_it.to_disk() - disk.center).length().is_near(disk.radius, 1e-14)
     expect (on_it.to_half_plane() - half.center).length()

@@ -1,9 +1,9 @@
 import hyperbolic { Board, Motion, Point, polygon_area, signed_polygon_area }
-import math { pi, tau }
+import math { pi }
 import random
 import ./samples {
-  any_angle, any_distinct_pair, any_motion, any_neighbor, any_pair, any_point, between,
-  is_same_point, rounds, tolerance_of, true_distance,
+  any_angle, any_motion, any_neighbor, any_pair, any_point, between, is_same_point, pentagon,
+  rounds, tolerance_of, true_distance,
 }
 
 test "a point part of the way divides the distance in that proportion" (seed: u32) {
@@ -125,8 +125,7 @@ test "a triangle's area is what its angles lack of pi" (seed: u32) {
 test "a right-angled pentagon has an area of pi / 2 wherever it is" (seed: u32) {
   var rng = random.new(seed)
   motion = any_motion(edit rng, 19.0)
-  radius = (1.0 / (pi / 5.0).tan()).acosh()
-  corners = List.filled_by(5, i => Point.polar(radius, tau * F64(i) / 5.0).moved(motion))
+  corners = pentagon().map(corner => corner.moved(motion))
   (area, margin) = (if motion.is_mirrored { -pi / 2.0 } else { pi / 2.0 }, tolerance_of(corners))
   expect signed_polygon_area(corners).is_near(area, margin)
   expect signed_polygon_area(corners.reversed()).is_near(-area, margin)

@@ -5,15 +5,7 @@ import math { pi }
 import random
 import ./samples {
   any_distinct_pair, any_line, any_motion, any_neighbor, any_point, any_point_on, between,
-  is_same_point, rounds, tolerance_of, true_distance, width_of, x_axis,
-}
-
-fn circle_at(distance: F64, angle: F64, radius: F64) -> Circle {
-  Circle(Point.polar(distance, angle), radius)
-}
-
-fn circle_through(point: Point, around: Point) -> Circle {
-  Circle(around, true_distance(around, point))
+  circle_at, circle_through, is_same_point, rounds, tolerance_of, true_distance, width_of, x_axis,
 }
 
 test "a line's meeting point at the center isn't refused along with one that's 24 out" {

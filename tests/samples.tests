@@ -1,7 +1,7 @@
-// Random inputs for the tests, and a reference that shares no formula with the package.
+// Figures and random inputs for the tests, and a reference that shares no formula with the package.
 
-import hyperbolic { IdealPoint, Line, Motion, Point }
-import math { pi }
+import hyperbolic { Circle, IdealPoint, Line, Motion, Point }
+import math { pi, tau }
 import random { Rng }
 import vectors { Vec2 }
 
@@ -58,6 +58,19 @@ pub fn any_motion_for(edit rng: Rng, point: Point, radius: F64 = 19.999) -> Moti
 }
 
 pub fn x_axis() -> Line { Line.between(IdealPoint.at(pi), IdealPoint.at(0.0)) }
+
+pub fn circle_at(distance: F64, angle: F64, radius: F64) -> Circle {
+  Circle(Point.polar(distance, angle), radius)
+}
+
+pub fn circle_through(point: Point, around: Point) -> Circle {
+  Circle(around, true_distance(around, point))
+}
+
+// The corners of a right-angled pentagon, which tiles the plane by reflections in its sides.
+pub fn pentagon() -> List<Point> {
+  List.filled_by(5, i => Point.polar((1.0 / (pi / 5.0).tan()).acosh(), tau * F64(i) / 5.0))
+}
 
 // Returns two points that are far enough apart to give a line.
 pub fn any_distinct_pair(edit rng: Rng, radius: F64 = 19.999) -> (Point, Point) {

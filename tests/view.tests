@@ -1,9 +1,9 @@
 import hyperbolic { Line, Motion, Point, View }
-import math { pi, tau }
+import math { pi }
 import random
 import ./samples {
-  any_angle, any_motion, any_neighbor, any_pair, any_point, between, is_same_point, rounds,
-  tolerance_of, true_distance,
+  any_angle, any_motion, any_neighbor, any_pair, any_point, between, is_same_point, pentagon,
+  rounds, tolerance_of, true_distance,
 }
 
 fn expect_look(edit view: View, target: Point) {
@@ -47,11 +47,6 @@ test "a view that's never recentered stops at the limit, and stays usable" {
   expect is_same_point(view.focus, Point.polar(20.0, 0.0))
   view.look_at(Point.polar(20.0, pi))
   expect is_same_point(view.focus, Point.polar(20.0, pi))
-}
-
-// The corners of a right-angled pentagon, which tiles the plane by reflections in its sides.
-fn pentagon() -> List<Point> {
-  List.filled_by(5, i => Point.polar((1.0 / (pi / 5.0).tan()).acosh(), tau * F64(i) / 5.0))
 }
 
 fn across_each_side(corners: [Point]) -> List<Motion> {
