@@ -1,12 +1,13 @@
 // Finding a tile on the screen, given only the tile.
 
-import hyperbolic { Board, BoardView, Motion, Point, Tile, tolerance }
+import hyperbolic { Board, BoardView, Motion, Point, Tile }
 import math { pi }
 import random { Rng }
-import ./samples {
-  all_shapes, angle_at_center, any_motion, any_point, between, tolerance_of, true_distance,
+import ./samples { angle_at_center, any_point, between, tolerance_of, true_distance }
+import ./walks {
+  Bearing, along_axis, any_tile, any_view, carried, neighbor_distance, pentagon_view, point_on_side,
+  views_on_every_board,
 }
-import ./walks { Bearing, any_tile, any_view, carried, pentagon_view }
 
 // The distances and angles that these two are given have been rounded to six places.
 fn expect_at(view: BoardView, name: Str, point: Point, distance: F64, angle: F64) {
@@ -18,11 +19,6 @@ fn expect_at(view: BoardView, name: Str, point: Point, distance: F64, angle: F64
 fn expect_direction(view: BoardView, name: Str, angle: F64) {
   expect view.direction_to(view.board.tile_named(name)).is_near(angle, 1e-6)
 }
-
-// Returns the name of a tile of {4, 5} that's this many steps along the x axis.
-fn along_axis(steps: Int) -> Text { "4,5:0" + "2".repeat(steps - 1) }
-
-fn axis_spacing() -> F64 { 2.0 * ((pi / 5.0).cos() / (pi / 4.0).sin()).acosh() }
 
 test "a new view shows home at the center, and its neighbor on the x axis" {
   view = pentagon_view()
@@ -112,18 +108,12 @@ test "tiles appear where they're listed on every board, near home and along its 
   set_time_limit(120s)
   var rng = random.new(1)
   (steps, bearing) = each<(Int, Bearing)>((0, :random), (40, :left), (40, :right))
-  for (p, q) in all_shapes() {
-    board = Board(p, q)
-    var view = BoardView(board, any_tile(edit rng, board, steps, bearing))
-    view.move(any_motion(edit rng, 3.0))
-    expect_corners_as_listed(view, 4.0)
-  }
+  for view in views_on_every_board(edit rng, steps, bearing) { expect_corners_as_listed(view, 4.0) }
 }
 
 // Returns a point that's inside a tile, by enough that a click at the limit can tell.
 fn any_inner_point(edit rng: Rng, board: Board) -> Point {
-  (corners, side) = (board.corners(), rng.below(board.p))
-  edge = corners[side].toward(corners[(side + 1) % board.p], rng.float())
+  edge = point_on_side(board, rng.below(board.p), rng.float())
   Point.center().toward(edge, if rng.chance(0.5) { 0.999 } else { between(edit rng, 0.0, 0.999) })
 }
 
@@ -177,7 +167,8 @@ test "a point is refused by where it appears, and not by where its tile is" {
   for steps in 1..=50 {
     tile = board.tile_named(along_axis(steps))
     for back in -19..=19 {
-      (point, distance) = (Point.polar(F64(back), 0.0), F64(steps) * axis_spacing() - F64(back))
+      (point, distance) =
+        (Point.polar(F64(back), 0.0), F64(steps) * neighbor_distance(board) - F64(back))
       if distance > 20.0 {
         expect view.point_on_screen(tile, point) fails :too_near_rim
       } else {
@@ -197,7 +188,7 @@ test "a tile that's out of range has the direction of the line that it's on" {
   view.move(Motion.step(0.3, pi / 2.0))
   for steps in [1, 18, 19, 20, 38, 39, 58, 59, 60, 100, 335, 670, 10_000] {
     // The x axis is now 0.3 above the screen's center, and this solves the right triangle.
-    along = F64(steps) * axis_spacing()
+    along = F64(steps) * neighbor_distance(board)
     expected = 0.3.sinh().atan2(along.tanh())
     expect view.direction_to(board.tile_named(along_axis(steps))).is_near(expected, 1e-14)
   }
@@ -247,10 +238,7 @@ test "walking toward a tile heads straight for its center, on every board and fr
   set_time_limit(120s)
   var rng = random.new(3)
   (from, to) = each<(Bearing, Bearing)>((:random, :random), (:left, :right), (:right, :left))
-  for (p, q) in all_shapes() {
-    board = Board(p, q)
-    var view = BoardView(board, any_tile(edit rng, board, 100, from))
-    view.move(any_motion(edit rng, 3.0))
-    expect_straight_walk(view, any_tile(edit rng, board, 100, to))
+  for view in views_on_every_board(edit rng, 100, from) {
+    expect_straight_walk(view, any_tile(edit rng, view.board, 100, to))
   }
 }

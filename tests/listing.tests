@@ -1,10 +1,12 @@
 // The tiles that a view of a board lists.
 
 import hyperbolic { Board, BoardView, PlacedTile, Point, Tile, tolerance }
-import math { pi }
 import random { Rng }
 import ./samples { all_shapes, any_motion, any_point, between, true_distance }
-import ./walks { Bearing, any_board, any_tile, any_view, pentagon_view, turn }
+import ./walks {
+  Bearing, along_axis, any_board, any_tile, any_view, neighbor_distance, pentagon_view,
+  point_on_side, turn, views_on_every_board,
+}
 
 fn PlacedTile.center(self) -> Point { Point.center().moved(@motion) }
 
@@ -42,8 +44,7 @@ test "on every board, the distance between neighbors lists them all" {
   expect all_shapes().size == 92
   for (p, q) in all_shapes() {
     board = Board(p, q)
-    radius = 2.0 * ((pi / F64(q)).cos() / (pi / F64(p)).sin()).acosh()
-    expect BoardView(board, board.home()).tiles_within(radius).size == p + 1
+    expect BoardView(board, board.home()).tiles_within(neighbor_distance(board)).size == p + 1
   }
 }
 
@@ -57,7 +58,7 @@ test "from a corner, the distance to a center lists the four pentagons that meet
 
 test "the distance between neighbors lists them 10,000 steps from home" {
   board = Board(4, 5)
-  view = BoardView(board, board.tile_named("4,5:0" + "2".repeat(9999)))
+  view = BoardView(board, board.tile_named(along_axis(10_000)))
   expect view.tiles_within(1.0612750619050357).size == 5
   expect view.tiles_within(1.06127).size == 1
 }
@@ -127,12 +128,7 @@ test "listed tiles fit together and a click finds each, on every board, near and
   set_time_limit(120s)
   var rng = random.new(1)
   (steps, bearing) = each<(Int, Bearing)>((0, :random), (1000, :random), (128, :left))
-  for (p, q) in all_shapes() {
-    board = Board(p, q)
-    var view = BoardView(board, any_tile(edit rng, board, steps, bearing))
-    view.move(any_motion(edit rng, 3.0))
-    expect_tiles_to_fit(view, 5.0)
-  }
+  for view in views_on_every_board(edit rng, steps, bearing) { expect_tiles_to_fit(view, 5.0) }
 }
 
 test "listed tiles fit together and a click finds each, out to the largest radius" {
@@ -168,9 +164,8 @@ fn expect_radius_to_decide(view: BoardView, target: Tile) {
 // Tiles tie when they're seen from a center, a corner or the middle of a side. The screen's center
 // can also be just over a side, where the view's own tile isn't quite the nearest.
 fn any_focus(edit rng: Rng, board: Board) -> Point {
-  corners = board.corners()
   side = rng.below(board.p)
-  edge = corners[side].toward(corners[(side + 1) % board.p], F64(rng.below(2)) / 2.0)
+  edge = point_on_side(board, side, F64(rng.below(2)) / 2.0)
   match rng.below(5) {
     0 => Point.center().moved(board.cross(board.home(), side).motion)
     1 | 2 => edge

@@ -1,6 +1,7 @@
-// Walks over a board, for the tests.
+// Walks over a board, and its tiles and views, for the tests.
 
 import hyperbolic { Board, BoardView, Crossing, Point, Tile }
+import math { pi }
 import random { Rng }
 import ./samples { all_shapes, any_motion }
 
@@ -8,6 +9,20 @@ pub fn any_board(edit rng: Rng) -> Board {
   (p, q) = rng.choice(all_shapes()) else panic("there are boards")
   Board(p, q)
 }
+
+// Returns the distance between two neighbors' centers, by the textbook formula.
+pub fn neighbor_distance(board: Board) -> F64 {
+  2.0 * ((pi / F64(board.q)).cos() / (pi / F64(board.p)).sin()).acosh()
+}
+
+// Returns the point that's a fraction of the way along a side of a tile.
+pub fn point_on_side(board: Board, side: Int, fraction: F64) -> Point {
+  corners = board.corners()
+  corners[side].toward(corners[(side + 1) % board.p], fraction)
+}
+
+// Returns the name of a tile of {4, 5} that's this many steps along the x axis.
+pub fn along_axis(steps: Int) -> Text { "4,5:0" + "2".repeat(steps - 1) }
 
 // Leaves a tile by the side that's this far counterclockwise from the one that it was entered by.
 pub fn turn(board: Board, at: Crossing, amount: Int) -> Crossing {
@@ -82,9 +97,24 @@ pub fn search_from(board: Board, start: Tile, count: Int) -> Map<Tile, Int> {
 
 pub fn pentagon_view() -> BoardView { BoardView(Board(5, 4), Board(5, 4).home()) }
 
+// Returns a view of a tile, once it's been moved by up to a distance.
+fn moved_view(edit rng: Rng, board: Board, tile: Tile, distance: F64) -> BoardView {
+  var view = BoardView(board, tile)
+  view.move(any_motion(edit rng, distance))
+  view
+}
+
 pub fn any_view(edit rng: Rng) -> BoardView {
   board = any_board(edit rng)
-  var view = BoardView(board, any_tile(edit rng, board, rng.below(100)))
-  view.move(any_motion(edit rng, 5.0))
-  view
+  tile = any_tile(edit rng, board, rng.below(100))
+  moved_view(edit rng, board, tile, 5.0)
+}
+
+// Each view starts this many steps from home, and is then moved a little.
+pub fn views_on_every_board(edit rng: Rng, steps: Int, bearing: Bearing) -> List<BoardView> {
+  all_shapes().map(((p, q)) => {
+    board = Board(p, q)
+    tile = any_tile(edit rng, board, steps, bearing)
+    moved_view(edit rng, board, tile, 3.0)
+  })
 }
