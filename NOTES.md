@@ -19,10 +19,8 @@ There are none.
 
 ## Other rules
 - Any point can be converted to Klein coordinates, even one that's too far out to come back.
-- The half-plane has the center at (0, 1), and the top of the disk at infinity.
 - Points that coincide give no line, bisector, placement or angle, and are refused as `same_point`.
 - In deciding whether a perpendicular goes through the center, its base line is taken as exact.
-- The margin for two lines' ends goes by the narrower line. So lines that cross at less than about 3e-3 radians at the limit, or pass that close, may be classed as meeting at infinity or as equal, and a motion can change such a pair's class.
 - A line is refused if none of it is within the limit. A circle needs only its center within it, and a radius from 0 to 40.
 - A step or a combination of motions is refused if it moves the center more than 40, since no point would stay in range.
 - A motion longer than 20 is refused for a line or an ideal point if rounding would decide where that ends up.
