@@ -71,7 +71,6 @@ pub proof fn points_in_line_with_center_give_straight_line(a: Point, b: Point) {
 
   claim if Line.through(a, b) returns line { line.to_disk() is :straight(_, _) }
 
-  prove p.xy().dot(q.xy()).abs() >= 0.0 and q.xy().dot(p.xy()).abs() >= 0.0
   if Line.through(a, b) returns line { diameter_is_straight(line) }
 }
 

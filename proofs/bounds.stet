@@ -32,14 +32,6 @@ proof fn slide_is_bounded(ahead: F64, behind: F64, aside: F64, turn: Vec2<F64>, 
   require 0.0 <= ahead <= 7.1 * limit, 0.0 <= behind <= 7.1 * limit
 
   claim is_within(turned(vec2((ahead - behind) / 2.0, aside), turn), 20.0 * limit)
-
-  turn_is_bounded(vec2((ahead - behind) / 2.0, aside), turn, limit)
-}
-
-proof fn turn_is_bounded(place: Vec2<F64>, turn: Vec2<F64>, limit: F64) {
-  require is_unit(turn), 0.9 <= limit <= 1e38, is_within(place, 8.0 * limit)
-
-  claim is_within(turned(place, turn), 20.0 * limit)
 }
 
 // Two slides go no farther with a turn between them than they do in a straight line.

@@ -112,7 +112,6 @@ proof fn Shape.second_inner_side_closes(self, way: [u16]) {
   claim @closes(Edge { way, side: 1 })
 
   spec (start, inner, other) = (Edge { way, side: 1 }, parent(way), @beside(parent(way), :right))
-  @fan_is_sound(other)
   @has_tile_on_right(inner)
   @fan_arc_reaches_ring(other)
   @around_adds(start, 1, @q - 2)

@@ -43,7 +43,7 @@ proof fn Shape.has_tile_on_left(self, way: [u16]) {
 
   spec (inner, side) = (parent(way), arrival(way).side)
   if side < @fan_at(inner).last_child {
-    @siblings_are_beside(inner, side, side + 1)
+    @siblings_are_beside(inner, side, side + 1)  // It's the parent's next child.
   } else if inner.is_empty() {
     @siblings_are_beside(inner, side, 0)  // The first ring wraps around.
   } else {
@@ -59,7 +59,7 @@ proof fn Shape.has_tile_on_right(self, way: [u16]) {
 
   spec (inner, side) = (parent(way), arrival(way).side)
   if side > @fan_at(inner).first {
-    @siblings_are_beside(inner, side - 1, side)
+    @siblings_are_beside(inner, side - 1, side)  // It's the parent's previous child.
   } else if inner.is_empty() {
     @siblings_are_beside(inner, @p - 1, side)  // The first ring wraps around.
   } else {
@@ -82,6 +82,8 @@ proof fn Shape.crossing_is_undone(self, edge: Edge) {
   } else if side == 1 and arrival(way).right_arc >= @q {
     @child_is_way(parent(way), arrival(way).side)
     @has_tile_on_right(parent(way))
+
+    // The second inner neighbor's last child is on this tile's right.
     @cousins_are_beside(@beside(parent(way), :right), parent(way))
     @fan_is_sound(@beside(parent(way), :right))
   } else if side < fan.first {

@@ -97,8 +97,6 @@ pub fn BoardView.tile_under(self, point: Point) -> Spot {
   // The point can be out of range in the coordinates of the first few tiles on the way.
   var tile = @tile, place = @view.motion.inverse().carry(point.to_hyperboloid())
   while @board.side_passed_by(place.xy() / place.z) is some(side) {
-    invariant @board.has(tile)
-
     entered_by = tile.go_across(side)
     place = @board.placement(side, entered_by).inverse().carry(place)
   }

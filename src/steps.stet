@@ -83,8 +83,6 @@ pub fn Board.tiles_within(self, start: Tile, steps: Int) -> List<Tile> fails Ref
   var tiles: List<Tile> = [start]
   var ring: List<Branch> = [Branch { real: Follower { tile: start }, fan: @home().fan() }]
   for steps_left in reverse 0..steps {
-    invariant ring.all(branch => @has(branch.real.tile))
-
     for branch in replace(edit ring, []) {
       for side in branch.fan.first..=branch.fan.last_child {
         if tiles.size >= max_listed_tiles { fail :too_many_tiles }
